@@ -1,0 +1,20 @@
+########################################
+##,,,...........,,,,#####...........,,##
+#,,,,,..........,,,,#####............,,#
+#,,,,...........,,,,#####...........,,,#
+#,,,##...##...##,,,#######....#...##,,,#
+###########...#######...##...###########
+#,,c,c,,,.....#######..............#####
+#H,,c,,,,.....#######..............#####
+#,,c,c,,,.....#######..............#####
+#,,,##,,,##...#######....#####....######
+###########....#...##...#######....#####
+##,,,#####..............######......==O#
+#,,,,#####..............######......==O#
+#,,,,#####..............######.....===O#
+#,,.#######...##...##...#######...######
+#,...#...###########....################
+#.........======........################
+#..........=====........################
+##........=====........#################
+########################################

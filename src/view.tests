@@ -1,0 +1,19 @@
+// A Session runs the view with no terminal.
+import ./chart
+
+// Returns the text on the screen after these keys are typed.
+fn screen_after(keys: Str, size: (Int, Int) = (80, 24)) -> Text {
+  var night = Night.new(chart.parse("#H.=O")), session = ui.Session.new(size)
+  _ = session.render((edit provider) => with ui.View = edit provider { show(edit night) })
+  session.send_keys(keys)
+  session.render((edit provider) => with ui.View = edit provider { show(edit night) }).text()
+}
+
+test "an arrow or a letter moves Hermes" {
+  expect screen_after("").contains("░░}H")
+  expect screen_after(each("d", "\x1b[C")).contains(" }H")
+}
+
+test "a small terminal is asked to grow" {
+  expect screen_after("", each((79, 24), (80, 23))).contains("at least 80 by 24")
+}
