@@ -1,5 +1,5 @@
-// The ground that everyone walks on.
-import ./grid { Cell }
+// The ground that everyone walks on, and the hoofprints in it.
+import ./grid { Cell, Heading }
 
 // At two columns for each cell, the land and four lines of text fill an 80 by 24 terminal.
 pub const width = 40
@@ -7,11 +7,50 @@ pub const height = 20
 
 pub type Ground = sand | grass | rock | cliff
 
-// `floor` has every cell that isn't a cliff.
-pub type Land { pub readonly floor: Map<Cell, Ground> }
+// `floor` has every cell that isn't a cliff. A print is only the way that it points, so nothing can
+// tell from it which way the cow was going.
+pub type Land { pub readonly floor: Map<Cell, Ground>, pub readonly prints: Map<Cell, Heading> }
+  // **Rock takes no print.**
+  claim every cell, _ in @prints { @floor.get(cell) is some(:sand | :grass) }
 
-pub fn Land.new(take floor: Map<Cell, Ground>) -> Land { Land { floor } }
+pub fn Land.new(take floor: Map<Cell, Ground>) -> Land { Land { floor, prints: Map() } }
 
 pub fn Land.ground_at(self, cell: Cell) -> Ground { @floor.get(cell) else :cliff }
 
 pub fn Land.is_open(self, cell: Cell) -> Bool { @ground_at(cell) != :cliff }
+
+pub fn Land.print_at(self, cell: Cell) -> Heading? { @prints.get(cell) }
+
+pub fn Land.stamp(edit self, cell: Cell, facing: Heading) {
+  // **A cell keeps its newest print,** and the rest of the land is left alone.
+  claim if @floor.get(cell) is some(:sand | :grass) { @prints.get(cell) == some(facing) }
+  claim every other: Cell {
+    other == cell or @prints.get(other) == (old @prints).get(other)
+  }
+
+  claim identical(@floor, old @floor)
+
+  if @ground_at(cell) is :sand | :grass { @prints[cell] = facing }
+}
+
+// How many steps it is from each cell to the nearest of some others, going around the cliffs.
+pub type Distances { steps: Map<Cell, Int> }
+
+pub fn Distances.at(self, cell: Cell) -> Int {
+  @steps.get(cell) else panic("a map's open cells are all joined")
+}
+
+pub fn Land.distances_from(self, starts: [Cell]) -> Distances {
+  var steps = Map.of(starts, start => (start, 0)), frontier = Deque<(Cell, Int)>()
+  for start in starts { frontier.push_back((start, 0)) }
+  while frontier.pop_front() is some((cell, distance)) {
+    for heading in Heading.all {
+      next = cell.step(heading)
+      if not @is_open(next) or steps.has(next) { continue }
+      steps[next] = distance + 1
+      frontier.push_back((next, distance + 1))
+    }
+  }
+
+  Distances { steps }
+}
