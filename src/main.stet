@@ -33,7 +33,7 @@ fn run_on_screen(edit night: Night) -> ui.Ending {
 
 fn main() -> u8 {
   _ = cli.read<Options>("hermes") catch e { return cli.report(e) }
-  var night = Night.new(chart.parse(pieria))
+  var night = Night.new(chart.parse(pieria), Random.bytes(8).load_le64(0))
   ending = run_on_screen(edit night) catch e {
     return io.report(1, "hermes: can't use the terminal: {e}")
   }

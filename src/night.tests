@@ -1,9 +1,69 @@
 import ./chart
 
+fn night_on(drawing: Str, seed: u64 = 1) -> Night { Night.new(chart.parse(drawing), seed) }
+
+fn Night.repeat(edit self, action: Action, times: Int) {
+  for _ in 0..times { @play(action) }
+}
+
+// The prints in the top row, from the west.
+fn Night.top_prints(self, count: Size) -> List<Heading?> {
+  List.filled_by(count, x => @land.print_at(Cell { x, y: 0 }))
+}
+
 test "Hermes walks a cell in a beat, and a cliff stops both him and the clock" {
-  var night = Night.new(chart.parse("H.#"))
-  for _ in 0..3 { night.play(:walk(:east)) }
-  expect night.hermes == Cell { x: 1, y: 0 } and night.beat == 1
-  night.play(:wait)
-  expect night.hermes == Cell { x: 1, y: 0 } and night.beat == 2
+  var night = night_on("cO...H.#")
+  night.repeat(:walk(:east), 3)
+  expect night.hermes == Cell { x: 6, y: 0 } and night.beat == 1
+}
+
+test "a trotting cow runs from Hermes, and its prints point where it went" {
+  var night = night_on("Hc.=.........O")
+  night.repeat(:walk(:east), 4)
+  expect night.herd.cows[0].at == Cell { x: 5, y: 0 }
+  expect night.top_prints(6) == [none, :east, :east, none, :east, none]
+}
+
+test "a backing cow is slower, and its prints point where it came from" {
+  var night = night_on("Hc...........O", u64(each(1..10)))
+  night.play(:turn_herd)
+  night.repeat(:walk(:east), 12)
+  x = night.herd.cows[0].at.x
+  expect 1 < x <= 7 and night.top_prints(x)[1..].all(print => print == :west)
+}
+
+test "backing cows stumble sideways, and trotting cows don't" {
+  field = ".........O\n.........O\nHc.......O\n.........O\n.........O"
+  var strayed = 0
+  for seed in 0..20 {
+    var trotting = night_on(field, u64(seed)), backing = night_on(field, u64(seed))
+    backing.play(:turn_herd)
+    trotting.repeat(:walk(:east), 6)
+    backing.repeat(:walk(:east), 6)
+    expect trotting.herd.cows[0].at == Cell { x: 7, y: 2 }
+    if backing.herd.cows[0].at.y != 2 { strayed += 1 }
+  }
+
+  expect strayed >= 5
+}
+
+test "a cow lets Hermes come nearer on grass than on sand" {
+  var on_grass = night_on("Hc,,,,,,,O"), on_sand = night_on("Hc.......O")
+  on_grass.repeat(:wait, 9)
+  on_sand.repeat(:wait, 9)
+  expect on_grass.herd.cows[0].at.x == 4 and on_sand.herd.cows[0].at.x == 6
+}
+
+test "a cow comes to a call from within earshot, and writes over its own prints" {
+  var night = night_on("Hc...........,cO")
+  night.repeat(:wait, 3)
+  night.repeat(:call, 9)
+  expect night.herd.cows.map(cow => cow.at.x) == [1, 14]
+  expect night.top_prints(5) == [none, :east, :west, :west, :west]
+}
+
+test "cows that reach the cave are hidden, and make room for the rest" {
+  var night = night_on("Hccc.O")
+  night.repeat(:walk(:east), 4)
+  expect night.herd.count(:hidden) == 3 and night.herd.loose().is_empty()
 }

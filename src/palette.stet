@@ -10,6 +10,10 @@ pub const rock: Color = :rgb(88, 92, 106)
 pub const rock_crack: Color = :rgb(120, 124, 138)
 pub const cave: Color = :rgb(200, 150, 255)
 pub const hermes: Color = :rgb(90, 225, 255)
+pub const trotting: Color = :rgb(245, 240, 228)
+pub const backing: Color = :rgb(255, 160, 215)
+pub const honest_print: Color = :rgb(255, 236, 190)
+pub const lying_print: Color = :rgb(255, 170, 230)
 pub const ink: Color = :rgb(0, 0, 0)
 pub const text: Color = :rgb(222, 222, 232)
 pub const faint: Color = :rgb(140, 144, 170)

@@ -17,7 +17,9 @@ const action_keys: List<(Key, Action)> = [
   (:char('d'), :walk(:east)),
   (:char('s'), :walk(:south)),
   (:char('a'), :walk(:west)),
-  (:char('.'), :wait),
+  (:char('z'), :wait),
+  (:char(' '), :turn_herd),
+  (:char('c'), :call),
 ]
 
 const plain = Style { color: palette.text, background: palette.sky }
@@ -53,6 +55,6 @@ fn page(night: Night) -> Frame {
   clear(edit frame)
   board.draw(edit map, night)
   frame.put_frame(0, 1, map)
-  frame.put(1, rows - 1, "arrows walk   . wait   q quit", faint)
+  frame.put(1, rows - 1, "arrows walk   space turn the herd   z wait   c call   q quit", faint)
   frame
 }

@@ -3,7 +3,7 @@ import ./chart
 
 // Returns the text on the screen after these keys are typed.
 fn screen_after(keys: Str, size: (Int, Int) = (80, 24)) -> Text {
-  var night = Night.new(chart.parse("#H.=O")), session = ui.Session.new(size)
+  var night = Night.new(chart.parse("#Hc....=O"), 1), session = ui.Session.new(size)
   _ = session.render((edit provider) => with ui.View = edit provider { show(edit night) })
   session.send_keys(keys)
   session.render((edit provider) => with ui.View = edit provider { show(edit night) }).text()
@@ -11,7 +11,13 @@ fn screen_after(keys: Str, size: (Int, Int) = (80, 24)) -> Text {
 
 test "an arrow or a letter moves Hermes" {
   expect screen_after("").contains("░░}H")
-  expect screen_after(each("d", "\x1b[C")).contains(" }H")
+  expect not screen_after(each("zd", "z\x1b[C")).contains("░░}H")
+}
+
+test "a cow shows which way it faces, and leaves arrows behind it" {
+  expect screen_after("zz").contains("}H→ → Ω►")
+  expect screen_after("zz ").contains("}H→ → ◄Ω")
+  expect screen_after("zzc").contains("}H→ ◄Ω← ")
 }
 
 test "a small terminal is asked to grow" {

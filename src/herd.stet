@@ -1,0 +1,73 @@
+// The cows together: which of them move in a beat, and what has become of each.
+import random { Rng }
+import ./cow { Cow, Fate, Gait }
+import ./grid { Cell, Heading, opposite }
+import ./instinct { Senses }
+import ./land { Land }
+
+// A cow keeps its place in the list all night, whatever its fate.
+pub type Herd { pub readonly cows: List<Cow>, pub readonly gait: Gait = :trot }
+
+pub fn Herd.new(cells: [Cell]) -> Herd { Herd { cows: cells.map(at => Cow { at, facing: :east }) } }
+
+pub fn Herd.count(self, fate: Fate) -> Size { @cows.count(cow => cow.fate == fate) }
+
+pub fn Herd.loose(self) -> List<Cow> { @cows.filter(cow => cow.fate == :loose) }
+
+pub fn Herd.has_cow_at(self, cell: Cell) -> Bool {
+  @cows.any(cow => cow.fate == :loose and cow.at == cell)
+}
+
+// Every cow spins on the spot, and changes to the other gait.
+pub fn Herd.turn(edit self) {
+  @gait = if @gait == :trot { :backward } else { :trot }
+  for edit cow in @cows {
+    cow.facing = opposite(cow.facing)
+    cow.rest = 0
+  }
+}
+
+// Moves the herd for one beat.
+pub fn Herd.move(edit self, edit land: Land, senses: Senses, edit rng: Rng) {
+  movers = @movers(land, senses)
+  for edit cow in @cows {
+    if cow.rest > 0 { cow.rest -= 1 }
+  }
+
+  for index in movers {
+    cow = @cows[index]
+    free = Heading.all.filter(heading => {
+      next = cow.at.step(heading)
+      land.is_open(next) and next != senses.hermes and not @has_cow_at(next)
+    })
+
+    heading = instinct.choose(cow, @gait, free, senses, edit rng) else continue
+    @cows[index].step(heading, @gait, edit land)
+    if senses.to_cave.at(@cows[index].at) == 0 { @cows[index].fate = :hidden }
+  }
+}
+
+// Lists the cows that will try to step, with the leaders first so that they make room for the rest.
+fn Herd.movers(self, land: Land, senses: Senses) -> List<Size> {
+  nearest_first = List
+    .filled_by(@cows.size, index => Size(index))
+    .filter(index => @cows[index].fate == :loose)
+    .sorted_by(index => senses.to_hermes.at(@cows[index].at))
+
+  var stirred = List<Size>()
+  for index in nearest_first {
+    at = @cows[index].at
+    reach = if senses.is_calling {
+      instinct.earshot
+    } else {
+      instinct.flight_distance(land.ground_at(at))
+    }
+
+    is_jostled = stirred.any(other => @cows[other].at.distance_to(at) == 1)
+    if senses.to_hermes.at(at) <= reach or is_jostled { stirred.push(index) }
+  }
+
+  stirred.retain(index => @cows[index].rest == 0)
+  if not senses.is_calling { stirred.reverse() }
+  stirred
+}
