@@ -1,0 +1,119 @@
+// Apollo's search. This module is never told about Hermes or the cave, and it's told about a cow
+// only when he sees one.
+import ./grid { Cell, Heading, opposite }
+import ./land { Land }
+import ./trail
+
+pub type Apollo {
+  pub readonly at: Cell,
+  // Every cell that he has stood in, in order.
+  pub readonly journey: List<Cell>,
+  // The clearings that he has searched, each with the way back out. The first has none.
+  pub readonly searched: Map<Cell, Heading?>,
+  // The center of a clearing, or the place where he last saw a cow.
+  goal: Cell,
+}
+  // **The journey is a real walk,** with no jumps, and it ends where he stands.
+  claim @journey.last() == some(@at)
+  claim every i in 1..@journey.size { are_neighbors(@journey[i - 1], @journey[i]) }
+
+spec fn are_neighbors(a: Cell, b: Cell) -> Bool {
+  (a.x == b.x and (a.y - b.y).abs() == 1) or (a.y == b.y and (a.x - b.x).abs() == 1)
+}
+
+pub fn Apollo.new(clearing: Cell) -> Apollo {
+  Apollo {
+    at: clearing,
+    journey: [clearing],
+    searched: Map.of_pairs([(clearing, none)]),
+    goal: clearing,
+  }
+}
+
+// Whether a pass leads from this clearing to one that he hasn't searched.
+pub fn Apollo.is_new_way(self, land: Land, clearing: Cell, heading: Heading) -> Bool {
+  trail.has_pass(land, clearing, heading)
+    and not @searched.has(clearing.step(heading, trail.spacing))
+}
+
+// Picks the new way whose prints lead on most strongly. A tie goes to the first, clockwise from
+// north.
+pub fn Apollo.choose(self, land: Land, clearing: Cell) -> Heading? {
+  claim if result is some(chosen) { @is_new_way(land, clearing, chosen) }
+  claim every other: Heading {
+    if @is_new_way(land, clearing, other) {
+      result is some(chosen)
+        and trail.reading(land, clearing, chosen) >= trail.reading(land, clearing, other)
+    }
+  }
+
+  Heading.all
+    .filter(heading => @is_new_way(land, clearing, heading))
+    .max_by(heading => trail.reading(land, clearing, heading))
+}
+
+// Takes one step. `seen` is a cow that's in plain sight.
+pub fn Apollo.step(edit self, land: Land, seen: Cell?) {
+  claim @journey == old @journey + [@at]
+  claim land.is_open(@at)
+
+  if seen is some(cow) { @goal = cow } else if @at == @goal { @pick_goal(land) }
+
+  // He never needs to go around anything: his goal is in sight, or it's along a straight lane.
+  heading = Heading.all.first_where(heading => {
+    next = @at.step(heading)
+    land.is_open(next) and next.distance_to(@goal) < @at.distance_to(@goal)
+  }) else panic("a cliff is between Apollo and his goal")
+
+  next = @at.step(heading)
+  clearing = trail.clearing_of(next)
+  if not @searched.has(clearing) { @searched[clearing] = opposite(heading) }
+  @at = next
+  @journey.push(next)
+}
+
+// Whether he's back where he began, with nowhere new to go.
+pub fn Apollo.has_run_out(self, land: Land) -> Bool {
+  @searched.get(@at) is some(none) and @choose(land, @at) is none
+}
+
+fn Apollo.pick_goal(edit self, land: Land) {
+  claim @at == old @at and @journey == old @journey
+
+  clearing = trail.clearing_of(@at)
+  if @at != clearing {
+    @goal = clearing  // He has lost sight of a cow, and goes back to the trail.
+    return
+  }
+
+  if @has_run_out(land) { @searched = Map.of_pairs([(clearing, none)]) }
+  way_back = @searched.get(clearing) else panic("he has searched the clearing that he's in")
+  heading = @choose(land, clearing) else way_back else panic("every clearing has a pass")
+  @goal = clearing.step(heading, trail.spacing)
+}
+
+// Whether a pass has prints that point back to the clearing, and none that lead away.
+spec fn only_arrives(land: Land, clearing: Cell, heading: Heading) -> Bool {
+  has_print(land, clearing, heading, opposite(heading))
+    and not has_print(land, clearing, heading, heading)
+}
+
+spec fn has_print(land: Land, clearing: Cell, heading: Heading, pointing: Heading) -> Bool {
+  trail.pass_cells(clearing, heading).any(cell => land.prints.get(cell) == some(pointing))
+}
+
+// **The trick works.** He doesn't take a pass that cattle seem only to have come out of, while he
+// has a new way with no such print in it.
+pub proof fn backward_prints_turn_him_away(
+  apollo: Apollo,
+  land: Land,
+  fork: Cell,
+  used: Heading,
+  other: Heading,
+) {
+  claim if only_arrives(land, fork, used)
+      and apollo.is_new_way(land, fork, other)
+      and not has_print(land, fork, other, opposite(other)) {
+    apollo.choose(land, fork) != some(used)
+  }
+}

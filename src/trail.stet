@@ -1,0 +1,38 @@
+// The land as a tracker sees it: clearings, the passes between them, and what their prints say.
+//
+// Every map is drawn on squares of five cells. A square has one clearing, which is named by its
+// center. The two cells on each side of a border, with their neighbors on either hand, are a pass.
+import ./grid { Cell, Heading, opposite, right_of }
+import ./land { Land }
+
+pub const spacing = 5
+
+pub fn clearing_of(cell: Cell) -> Cell {
+  Cell { x: cell.x - cell.x % spacing + 2, y: cell.y - cell.y % spacing + 2 }
+}
+
+pub fn has_pass(land: Land, clearing: Cell, heading: Heading) -> Bool {
+  land.is_open(clearing.step(heading, 2)) and land.is_open(clearing.step(heading, 3))
+}
+
+pub fn passes(land: Land, clearing: Cell) -> List<Heading> {
+  Heading.all.filter(heading => has_pass(land, clearing, heading))
+}
+
+pub fn forks(land: Land) -> List<Cell> {
+  land.floor.keys().filter(cell => cell == clearing_of(cell) and passes(land, cell).size > 2)
+}
+
+pub fn pass_cells(clearing: Cell, heading: Heading) -> [Cell; 6] {
+  (near, far, side) = (clearing.step(heading, 2), clearing.step(heading, 3), right_of(heading))
+  [near.step(side, -1), near, near.step(side), far.step(side, -1), far, far.step(side)]
+}
+
+// How strongly the prints say that cattle left by this pass. It's negative if they say that cattle
+// came out of it. A sideways print says nothing.
+pub fn reading(land: Land, clearing: Cell, heading: Heading) -> Int {
+  cells = pass_cells(clearing, heading)
+  leaving = cells.count(cell => land.print_at(cell) == some(heading))
+  arriving = cells.count(cell => land.print_at(cell) == some(opposite(heading)))
+  leaving - arriving
+}
