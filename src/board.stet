@@ -30,6 +30,11 @@ pub fn draw(edit frame: Frame, night: Night) {
 
   hermes = Style { color: palette.ink, background: palette.hermes, bold: true }
   put(edit frame, night.hermes, "}H", hermes)
+  if night.is_pursued() { draw_apollo(edit frame, night.apollo.at) }
+}
+
+fn draw_apollo(edit frame: Frame, at: Cell) {
+  put(edit frame, at, "☼A", Style { color: palette.ink, background: palette.apollo, bold: true })
 }
 
 // A print that points away from the cave has the color of a backing cow.

@@ -27,6 +27,13 @@ pub fn Herd.turn(edit self) {
   }
 }
 
+// Apollo takes back the loose cow in this cell.
+pub fn Herd.give_up(edit self, cell: Cell) {
+  for edit cow in @cows {
+    if cow.fate == :loose and cow.at == cell { cow.fate = :reclaimed }
+  }
+}
+
 // Moves the herd for one beat.
 pub fn Herd.move(edit self, edit land: Land, senses: Senses, edit rng: Rng) {
   movers = @movers(land, senses)
@@ -38,7 +45,10 @@ pub fn Herd.move(edit self, edit land: Land, senses: Senses, edit rng: Rng) {
     cow = @cows[index]
     free = Heading.all.filter(heading => {
       next = cow.at.step(heading)
-      land.is_open(next) and next != senses.hermes and not @has_cow_at(next)
+      land.is_open(next)
+        and next != senses.hermes
+        and next != senses.apollo
+        and not @has_cow_at(next)
     })
 
     heading = instinct.choose(cow, @gait, free, senses, edit rng) else continue

@@ -30,6 +30,7 @@ pub table flight_distance(ground: Ground) -> Int {
 // What the herd knows during one beat.
 pub data Senses {
   hermes: Cell,
+  apollo: Cell?,
   is_calling: Bool,
   to_hermes: read Distances,
   to_cave: read Distances,

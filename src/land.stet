@@ -33,6 +33,17 @@ pub fn Land.stamp(edit self, cell: Cell, facing: Heading) {
   if @ground_at(cell) is :sand | :grass { @prints[cell] = facing }
 }
 
+// Whether there's no cliff in the rectangle that has these two corners.
+pub fn Land.is_clear_between(self, a: Cell, b: Cell) -> Bool {
+  for y in min(a.y, b.y)..=max(a.y, b.y) {
+    for x in min(a.x, b.x)..=max(a.x, b.x) {
+      if not @is_open(Cell { x, y }) { return false }
+    }
+  }
+
+  true
+}
+
 // How many steps it is from each cell to the nearest of some others, going around the cliffs.
 pub type Distances { steps: Map<Cell, Int> }
 

@@ -7,7 +7,7 @@ import screen_io { ScreenIo }
 import terminal
 import extra/term_ui as ui
 import ./chart
-import ./night { Night }
+import ./night { Hours, Night }
 import ./view
 
 // Hermes and the Backward Herd: hide Apollo's cattle, and make their tracks lie to him.
@@ -33,7 +33,8 @@ fn run_on_screen(edit night: Night) -> ui.Ending {
 
 fn main() -> u8 {
   _ = cli.read<Options>("hermes") catch e { return cli.report(e) }
-  var night = Night.new(chart.parse(pieria), Random.bytes(8).load_le64(0))
+  var night =
+    Night.new(chart.parse(pieria), Hours { pursuit: 25, dawn: 200 }, Random.bytes(8).load_le64(0))
   ending = run_on_screen(edit night) catch e {
     return io.report(1, "hermes: can't use the terminal: {e}")
   }

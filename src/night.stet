@@ -1,11 +1,22 @@
 // One night of the theft, which moves on by a beat for each thing that Hermes does. This module
 // knows nothing about the screen.
 import random { Rng }
+import ./apollo { Apollo }
 import ./chart { Chart }
 import ./grid { Cell, Heading }
 import ./herd { Herd }
 import ./instinct { Senses }
 import ./land { Distances, Land }
+import ./trail
+
+// How many steps away Apollo sees a cow, if no cliff is in the way.
+const sight = 6
+
+// How many beats he takes to send a cow home, which lets the others run.
+const beats_to_reclaim = 4
+
+// The beats at which Apollo sets out, and at which the sun rises.
+pub data Hours { pursuit: Size, dawn: Size }
 
 pub type Action = walk(Heading) | wait | turn_herd | call
 
@@ -15,23 +26,35 @@ pub type Night {
   pub readonly to_cave: Distances,
   pub readonly hermes: Cell,
   pub readonly herd: Herd,
-  pub readonly beat: Int = 0,
+  pub readonly apollo: Apollo,
+  pub readonly hours: Hours,
+  pub readonly beat: Size = 0,
+  // The beat at which Apollo next moves.
+  busy_until: Size,
   rng: Rng,
 }
 
 // The seed decides only how backing cows stumble.
-pub fn Night.new(chart: Chart, seed: u64) -> Night {
+pub fn Night.new(chart: Chart, hours: Hours, seed: u64) -> Night {
   Night {
     land: chart.land,
     cave: chart.cave,
     to_cave: chart.land.distances_from(chart.cave),
     hermes: chart.hermes,
     herd: Herd.new(chart.cows),
+    apollo: Apollo.new(trail.clearing_of(chart.hermes)),
+    hours,
+    busy_until: hours.pursuit,
     rng: random.new(seed),
   }
 }
 
+pub fn Night.is_over(self) -> Bool { @beat >= @hours.dawn or @herd.count(:loose) == 0 }
+
+pub fn Night.is_pursued(self) -> Bool { @beat >= @hours.pursuit }
+
 pub fn Night.play(edit self, action: Action) {
+  if @is_over() { return }
   if action is :walk(heading) {
     ahead = @hermes.step(heading)
 
@@ -41,11 +64,52 @@ pub fn Night.play(edit self, action: Action) {
   }
 
   if action == :turn_herd { @herd.turn() } else { @move_herd(is_calling: action == :call) }
+
+  // He takes three steps to every two of a trotting cow.
+  for _ in 0..1 + @beat % 2 {
+    if @beat >= @busy_until and not @is_over() { @move_apollo() }
+  }
+
   @beat += 1
 }
 
 fn Night.move_herd(edit self, is_calling: Bool) {
   to_hermes = @land.distances_from([@hermes])
-  senses = Senses { hermes: @hermes, is_calling, to_hermes, to_cave: @to_cave }
+  apollo = if @is_pursued() { some(@apollo.at) } else { none }
+  senses = Senses { hermes: @hermes, apollo, is_calling, to_hermes, to_cave: @to_cave }
   @herd.move(edit @land, senses, edit @rng)
+}
+
+// Where the nearest cow is that Apollo can see.
+pub fn Night.sighting(self) -> Cell? {
+  @herd.cows
+    .filter(cow => cow.fate == :loose and can_see(@land, @apollo.at, cow.at))
+    .map(cow => cow.at)
+    .min_by(cell => cell.distance_to(@apollo.at))
+}
+
+fn can_see(land: Land, from: Cell, to: Cell) -> Bool {
+  from.distance_to(to) <= sight and land.is_clear_between(from, to)
+}
+
+fn Night.move_apollo(edit self) {
+  seen = @sighting()
+  if seen is some(cow) and cow.distance_to(@apollo.at) <= 1 {
+    @herd.give_up(cow)
+    @busy_until = @beat + beats_to_reclaim
+  } else {
+    @apollo.step(@land, seen)
+  }
+}
+
+// **Apollo doesn't cheat.** Take two nights with the same land and prints, where he has searched
+// the same places and sees no cow. He makes the same move in both, wherever all else is.
+pub fn moves_alike(take one: Night, take other: Night) -> ProofOnly<Bool> {
+  proved require identical(one.land, other.land) and identical(one.apollo, other.apollo)
+  proved require one.sighting() is none and other.sighting() is none
+  claim result
+
+  one.move_apollo()
+  other.move_apollo()
+  proof_only(identical(one.apollo, other.apollo))
 }

@@ -1,6 +1,14 @@
 import ./chart
 
-fn night_on(drawing: Str, seed: u64 = 1) -> Night { Night.new(chart.parse(drawing), seed) }
+// A night on which Apollo never comes.
+fn night_on(drawing: Str, seed: u64 = 1) -> Night {
+  Night.new(chart.parse(drawing), Hours { pursuit: 100, dawn: 100 }, seed)
+}
+
+// A canyon that runs east, with `lane` down its middle. Apollo starts in the lane's third cell.
+fn chase(lane: Str, pursuit: Size = 0) -> Night {
+  Night.new(chart.parse("\n\n{lane}"), Hours { pursuit, dawn: 100 }, 1)
+}
 
 fn Night.repeat(edit self, action: Action, times: Int) {
   for _ in 0..times { @play(action) }
@@ -66,4 +74,42 @@ test "cows that reach the cave are hidden, and make room for the rest" {
   var night = night_on("Hccc.O")
   night.repeat(:walk(:east), 4)
   expect night.herd.count(:hidden) == 3 and night.herd.loose().is_empty()
+}
+
+test "Apollo waits out the head start, and then takes three steps in two beats" {
+  var night = chase("H...................O.c", pursuit: 10)
+  night.repeat(:wait, 10)
+  expect night.apollo.journey.size == 1
+  night.repeat(:wait, 4)
+  expect night.apollo.at == Cell { x: 8, y: 2 }
+}
+
+test "he sees a cow up to six steps away, and not through a cliff" {
+  expect chase("H.......c..O").sighting() == Cell { x: 8, y: 2 }
+  expect chase("H........c.O").sighting() is none
+  expect chase("H...#c.O\n......").sighting() is none
+}
+
+test "he reclaims the cows that he reaches, one at a time" {
+  var night = chase("H......cc....O")
+  night.repeat(:wait, 4)
+  expect night.herd.cows.map(cow => cow.fate) == [:reclaimed, :loose]
+  night.repeat(:wait, 3)
+  expect not night.is_over()
+  night.repeat(:wait, 2)
+  expect night.herd.count(:reclaimed) == 2 and night.is_over()
+}
+
+test "he takes a cow that's standing where he sets out" {
+  var night = chase("##c.H..O")
+  night.play(:wait)
+  expect night.herd.count(:reclaimed) == 1
+}
+
+test "dawn ends the night, and a cow that's still out isn't hidden" {
+  var night = night_on("Hc,,,,,,,O")
+  night.repeat(:wait, 99)
+  expect not night.is_over()
+  night.repeat(:wait, 5)
+  expect night.is_over() and night.beat == 100 and night.herd.count(:hidden) == 0
 }

@@ -10,6 +10,7 @@ pub const rock: Color = :rgb(88, 92, 106)
 pub const rock_crack: Color = :rgb(120, 124, 138)
 pub const cave: Color = :rgb(200, 150, 255)
 pub const hermes: Color = :rgb(90, 225, 255)
+pub const apollo: Color = :rgb(255, 205, 50)
 pub const trotting: Color = :rgb(245, 240, 228)
 pub const backing: Color = :rgb(255, 160, 215)
 pub const honest_print: Color = :rgb(255, 236, 190)

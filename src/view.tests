@@ -1,9 +1,11 @@
 // A Session runs the view with no terminal.
 import ./chart
+import ./night { Hours }
 
 // Returns the text on the screen after these keys are typed.
 fn screen_after(keys: Str, size: (Int, Int) = (80, 24)) -> Text {
-  var night = Night.new(chart.parse("#Hc....=O"), 1), session = ui.Session.new(size)
+  var night = Night.new(chart.parse("#Hc....=O"), Hours { pursuit: 9, dawn: 9 }, 1)
+  var session = ui.Session.new(size)
   _ = session.render((edit provider) => with ui.View = edit provider { show(edit night) })
   session.send_keys(keys)
   session.render((edit provider) => with ui.View = edit provider { show(edit night) }).text()
