@@ -21,10 +21,7 @@ pub fn Herd.has_cow_at(self, cell: Cell) -> Bool {
 // Every cow spins on the spot, and changes to the other gait.
 pub fn Herd.turn(edit self) {
   @gait = if @gait == :trot { :backward } else { :trot }
-  for edit cow in @cows {
-    cow.facing = opposite(cow.facing)
-    cow.rest = 0
-  }
+  for edit cow in @cows { cow.facing = opposite(cow.facing) }
 }
 
 // Apollo takes back the loose cow in this cell.
@@ -52,7 +49,11 @@ pub fn Herd.move(edit self, edit land: Land, senses: Senses, edit rng: Rng) {
     })
 
     heading = instinct.choose(cow, @gait, free, senses, edit rng) else continue
+
+    // A cow that's chased away from the cave drags its feet, so Hermes can get around it.
+    is_reluctant = not senses.is_calling and not senses.is_homeward(cow.at, heading)
     @cows[index].step(heading, @gait, edit land)
+    if is_reluctant { @cows[index].rest = 1 }
     if senses.to_cave.at(@cows[index].at) == 0 { @cows[index].fate = :hidden }
   }
 }

@@ -10,16 +10,14 @@ pub const earshot = 12
 // A backing cow stumbles sideways on one step in this many.
 const stumble_odds = 4
 
-// What pulls a cow one way or another, measured against the urge to run straight from Hermes, which
-// is 100. A trotting cow smells the spring in the cave, and turns toward it unless Hermes is in the
-// way. A backing cow can't see where it's going, and mostly just goes where it's pushed.
+// What pulls a cow one way or another. It smells the spring in the cave, so it turns that way
+// unless Hermes is blocking it.
 const fear = 100
-const habit = 15
+const thirst = 110
+const habit = 10
 
-table thirst(gait: Gait) -> Int {
-  :trot     => 120
-  :backward => 45
-}
+// How near Hermes has to be to push a cow away from the cave.
+const at_heels = 2
 
 // How near Hermes has to be to move a cow. On grass it would rather graze.
 pub table flight_distance(ground: Ground) -> Int {
@@ -36,6 +34,10 @@ pub data Senses {
   to_cave: read Distances,
 }
 
+pub fn Senses.is_homeward(self, from: Cell, heading: Heading) -> Bool {
+  @to_cave.at(from.step(heading)) < @to_cave.at(from)
+}
+
 // Picks one of the `free` headings for a cow that's on the move, or none if it would rather stand.
 pub fn choose(cow: Cow, gait: Gait, free: [Heading], senses: Senses, edit rng: Rng) -> Heading? {
   wanted = try if senses.is_calling {
@@ -46,7 +48,7 @@ pub fn choose(cow: Cow, gait: Gait, free: [Heading], senses: Senses, edit rng: R
 
   if gait == :backward and rng.below(stumble_odds) == 0 {
     aside = free.filter(heading => heading == right_of(wanted) or right_of(heading) == wanted)
-    return rng.choice(aside)
+    return rng.choice(aside) else wanted
   }
 
   wanted
@@ -58,15 +60,19 @@ fn come(cow: Cow, free: [Heading], senses: Senses) -> Heading? {
     .min_by(heading => away_from(senses.hermes, cow.at, heading))
 }
 
+// A cow leaves the way to the cave only when Hermes is at its heels, so one that he has overtaken
+// waits to be fetched.
 fn flee(cow: Cow, gait: Gait, free: [Heading], senses: Senses) -> Heading? {
-  best = try free.max_by(heading => appeal(cow, gait, heading, senses))
-  is_cornered = senses.to_hermes.at(cow.at) == 1
-  if appeal(cow, gait, best, senses) > habit or is_cornered { best } else { none }
+  is_pressed = senses.to_hermes.at(cow.at) <= at_heels
+  free
+    .filter(heading => is_pressed or senses.is_homeward(cow.at, heading))
+    .filter(heading => appeal(cow, gait, heading, senses) > habit)
+    .max_by(heading => appeal(cow, gait, heading, senses))
 }
 
 fn appeal(cow: Cow, gait: Gait, heading: Heading, senses: Senses) -> Int {
   var total = away_from(senses.hermes, cow.at, heading)
-  if senses.to_cave.at(cow.at.step(heading)) < senses.to_cave.at(cow.at) { total += thirst(gait) }
+  if senses.is_homeward(cow.at, heading) { total += thirst }
   if heading == cow.course(gait) { total += habit }
   total
 }

@@ -6,14 +6,12 @@ import io
 import screen_io { ScreenIo }
 import terminal
 import extra/term_ui as ui
-import ./chart
-import ./night { Hours, Night }
+import ./night { Night }
+import ./story { Chapter }
 import ./view
 
 // Hermes and the Backward Herd: hide Apollo's cattle, and make their tracks lie to him.
 data Options is cli.Cli {}
-
-const pieria: [u8] = embed "maps/pieria.txt"
 
 // How long the program has to finish after a signal such as SIGTERM.
 const time_to_stop = 5s
@@ -33,8 +31,7 @@ fn run_on_screen(edit night: Night) -> ui.Ending {
 
 fn main() -> u8 {
   _ = cli.read<Options>("hermes") catch e { return cli.report(e) }
-  var night =
-    Night.new(chart.parse(pieria), Hours { pursuit: 25, dawn: 200 }, Random.bytes(8).load_le64(0))
+  var night = Chapter.pieria.begin(Random.bytes(8).load_le64(0))
   ending = run_on_screen(edit night) catch e {
     return io.report(1, "hermes: can't use the terminal: {e}")
   }

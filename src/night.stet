@@ -9,11 +9,17 @@ import ./instinct { Senses }
 import ./land { Distances, Land }
 import ./trail
 
+// How many steps Apollo takes in a beat. Hermes and a trotting cow take one.
+const apollo_pace = 3
+
 // How many steps away Apollo sees a cow, if no cliff is in the way.
 const sight = 6
 
 // How many beats he takes to send a cow home, which lets the others run.
-const beats_to_reclaim = 4
+const beats_to_reclaim = 3
+
+// How many beats he spends looking behind the bushes at a dead end.
+const beats_to_rummage = 10
 
 // The beats at which Apollo sets out, and at which the sun rises.
 pub data Hours { pursuit: Size, dawn: Size }
@@ -55,6 +61,7 @@ pub fn Night.is_pursued(self) -> Bool { @beat >= @hours.pursuit }
 
 pub fn Night.play(edit self, action: Action) {
   if @is_over() { return }
+  if action == :turn_herd { return @herd.turn() }
   if action is :walk(heading) {
     ahead = @hermes.step(heading)
 
@@ -63,10 +70,9 @@ pub fn Night.play(edit self, action: Action) {
     if not @herd.has_cow_at(ahead) { @hermes = ahead }
   }
 
-  if action == :turn_herd { @herd.turn() } else { @move_herd(is_calling: action == :call) }
+  @move_herd(is_calling: action == :call)
 
-  // He takes three steps to every two of a trotting cow.
-  for _ in 0..1 + @beat % 2 {
+  for _ in 0..apollo_pace {
     if @beat >= @busy_until and not @is_over() { @move_apollo() }
   }
 
@@ -99,6 +105,9 @@ fn Night.move_apollo(edit self) {
     @busy_until = @beat + beats_to_reclaim
   } else {
     @apollo.step(@land, seen)
+    if seen is none and trail.is_dead_end(@land, @apollo.at) {
+      @busy_until = @beat + beats_to_rummage
+    }
   }
 }
 

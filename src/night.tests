@@ -76,11 +76,11 @@ test "cows that reach the cave are hidden, and make room for the rest" {
   expect night.herd.count(:hidden) == 3 and night.herd.loose().is_empty()
 }
 
-test "Apollo waits out the head start, and then takes three steps in two beats" {
+test "Apollo waits out the head start, and then takes three steps in a beat" {
   var night = chase("H...................O.c", pursuit: 10)
   night.repeat(:wait, 10)
   expect night.apollo.journey.size == 1
-  night.repeat(:wait, 4)
+  night.repeat(:wait, 2)
   expect night.apollo.at == Cell { x: 8, y: 2 }
 }
 
@@ -92,11 +92,11 @@ test "he sees a cow up to six steps away, and not through a cliff" {
 
 test "he reclaims the cows that he reaches, one at a time" {
   var night = chase("H......cc....O")
-  night.repeat(:wait, 4)
-  expect night.herd.cows.map(cow => cow.fate) == [:reclaimed, :loose]
-  night.repeat(:wait, 3)
-  expect not night.is_over()
   night.repeat(:wait, 2)
+  expect night.herd.cows.map(cow => cow.fate) == [:reclaimed, :loose]
+  night.repeat(:wait, 2)
+  expect not night.is_over()
+  night.play(:wait)
   expect night.herd.count(:reclaimed) == 2 and night.is_over()
 }
 
@@ -112,4 +112,28 @@ test "dawn ends the night, and a cow that's still out isn't hidden" {
   expect not night.is_over()
   night.repeat(:wait, 5)
   expect night.is_over() and night.beat == 100 and night.herd.count(:hidden) == 0
+}
+
+test "he spends ten beats at a dead end" {
+  var night =
+    chase("H........#.c.O\n.#########.###\n.#########.###\n.#########.###\n...........###")
+  night.repeat(:wait, 11)
+  expect night.apollo.at == Cell { x: 7, y: 2 } and night.apollo.journey.size == 6
+  night.play(:wait)
+  expect night.apollo.at == Cell { x: 4, y: 2 }
+}
+
+test "turning the herd takes no time" {
+  var night = night_on("Hc....O")
+  night.play(:turn_herd)
+  expect night.beat == 0 and night.herd.gait == :backward and night.herd.cows[0].facing == :west
+}
+
+test "Hermes can overtake a cow that's running the wrong way, and drive it home" {
+  var night = night_on("O..H.c...........\nO................")
+  night.play(:walk(:south))
+  night.repeat(:walk(:east), 10)
+  expect night.herd.cows[0].at.x < night.hermes.x
+  night.repeat(:walk(:west), 12)
+  expect night.herd.count(:hidden) == 1
 }

@@ -19,6 +19,10 @@ pub fn passes(land: Land, clearing: Cell) -> List<Heading> {
   Heading.all.filter(heading => has_pass(land, clearing, heading))
 }
 
+pub fn is_dead_end(land: Land, cell: Cell) -> Bool {
+  cell == clearing_of(cell) and passes(land, cell).size == 1
+}
+
 pub fn forks(land: Land) -> List<Cell> {
   land.floor.keys().filter(cell => cell == clearing_of(cell) and passes(land, cell).size > 2)
 }

@@ -1,20 +1,20 @@
 ########################################
-##,,,...........,,,,#####...........,,##
-#,,,,,..........,,,,#####............,,#
-#,,,,...........,,,,#####...........,,,#
-#,,,##...##...##,,,#######....#...##,,,#
-###########...#######...##...###########
-#,,c,c,,,.....#######..............#####
-#H,,c,,,,.....#######..............#####
-#,,c,c,,,.....#######..............#####
-#,,,##,,,##...#######....#####....######
-###########....#...##...#######....#####
-##,,,#####..............######......==O#
-#,,,,#####..............######......==O#
-#,,,,#####..............######.....===O#
-#,,.#######...##...##...#######...######
-#,...#...###########....################
-#.........======........################
-#..........=====........################
-##........=====........#################
+##,,,.............##..............,,,,##
+#,,,...............#.............,,,,,,#
+#,,,...............#..............,,,,,#
+#,,,##...##...#....##...##...##...#.,,,#
+###########...##...#######...#######,,,#
+#,,c,c,,,.....#.....##.............#,,,#
+#H,,c,,,,.....#.....#..............#,,,#
+#,,c,c,,,.....#...,.#..............#,,,#
+#,,,#######...##.,,##....#####....##,,,#
+######...#....##.,,##...##,,,##....#####
+#####..........#,,,,#....#,,,,#...====##
+#####..........#,,,,#....#,,,,#..======#
+#####..........#,,,,#....#,,,,##...====#
+######....#...##,,,##...##...######.===#
+######...############...##...##,,,##===#
+######.........................,,,,#===#
+######.........................,,,,#===#
+#######........................,,,,#OOO#
 ########################################

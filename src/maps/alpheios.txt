@@ -1,0 +1,20 @@
+########################################
+##,,,,,,,.......,,,,##...,,,##========O#
+#,,,,,,,,.......,,,,#.....,,,#========O#
+#,,,,,,,,.......,,,,#.....,,,#========O#
+#,,,,#,,,##...#######....#,,,##==..#####
+#,,,######....##...#....##.,.##.=.######
+#,,,,##.......##........#....##.......##
+#,,,,#........##........#....##........#
+#,,,,#........##.......##....###.......#
+#,,,##....#...##....######...######....#
+######...#######...#######...#######...#
+##,,.........................#,,,,.....#
+#,,,.........................#,,,,.....#
+#,,,.........................#,,,,.....#
+#ccc,################...##...##,,,##...#
+#,cc##,,,##,,,##,,,#######...######....#
+#c,c,#,,,,,,,,,,,,,,,,,,.......,,,.....#
+#,,,,#,,,,,,,,,,,,,,,,,,.......,,,,,...#
+#,H,,##,,,,,,,,,,,,,,,,,.......,,,,...##
+########################################

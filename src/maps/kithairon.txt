@@ -1,0 +1,20 @@
+########################################
+##=============##=======.......=======##
+#==============#========.......========#
+#==============#========.......========#
+#====######===##====######...######=...#
+#===############===#######...#######...#
+#====##================###....##==.....#
+#====#==================##....#==......#
+#====#==================##....#===.....#
+#=..##...=#...######====##...##====#...#
+#=...#...##...=######===##...##===##...#
+#........##...,,,,##====#....#====#....#
+#........##...,,,,,#====#....#====#....#
+#........##.....,,,#====#....#====#....#
+#...##...##...#....##===##,,,##===##==.#
+#####....#######...##===##,,,######====#
+#,,ccc,,,,##.......#=====#,,,##O=======#
+#H,,cc,,,,#........#=====#,,,##O=======#
+#,,c,c,,,,##......##=====##,###O======##
+########################################

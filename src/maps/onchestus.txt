@@ -1,0 +1,20 @@
+########################################
+#,,c,c,,,,,,,,,,...,,,,,,,,,,,,,,,,,,,##
+#H,,cc,,,,,,,,,,..,,,,,,,,,,,,,,,,,,,,,#
+#,,c,c,,,,,,,,,,...,,,,,,,,,,,,,,,,,,,,#
+###########,,,#######,,,###########,,,,#
+#,,,######,,,,##,,,##,,,############,,,#
+#,,,,,,,,,,,,,#,,,,,#,,,,##,,,,,,,,,,,,#
+#,,,,,,,,,,,,,#,,,,,#,,,,#,,,,,,,,,,,,,#
+#,,,,,,,,,,,,,#,,,,,#,,,,#,,,,,,,,,,,,,#
+#,,,,######,,,##,,,##,,,##,,.,#,,,##,,,#
+#,,,##...#######,,,######,,..######,,,,#
+#,,,......##,,,,,,,,,........###,,,,,,,#
+#,,,......#,,,,,,,,,,........##,,,,,,,,#
+#,,,,.....#,,,,,,,,,,.......###,,,,,,,,#
+#,,,#######,,,##,,,############,,,##,,,#
+################,,,##,,,################
+#O==.....,,,,,,,,,,,,,,,,,,,,,,,,,,,,,##
+#O==.....,,,,,,,,,,,,,,,,,,,,,,,,,,,,,,#
+#O===.....,,,,,,,,,,,,,,,,,,,,,,,,,,,,##
+########################################

@@ -1,0 +1,20 @@
+########################################
+##.......,,,,####..............,,,ccc,,#
+#........,,,,,##...............,,,cc,,H#
+#.........,,.,##......,........,,,ccc,,#
+#....#####....##...##...##...#######,,,#
+#...##===##...#######...##....#...######
+#...#====.........##,,,,,#.........##,##
+#...#====..........#,,,,,#.........#,,,#
+#...#====..........#,,,,,#.........#,,,#
+#.,,##====#####....##,,,##...#....##,,,#
+#,,,##===##,,,##...############...##,,,#
+#,,,##===##,,,,#.......##,,,,.....,,,,,#
+#,,,##===##,,,,#........#,,,,.....,,,,,#
+#,,,##===##,,,,#........#,,,,.....,,,,,#
+#,,,##===##,.,##...#....##,,,##...##,,,#
+#####====##...,#...##....#####....##,,,#
+#O========#........#...======......#...#
+#O========#........#.....====......#...#
+#O========##......##......====.....##.##
+########################################
