@@ -8,6 +8,17 @@ import ./land { Land }
 // A cow keeps its place in the list all night, whatever its fate.
 pub type Herd { pub readonly cows: List<Cow>, pub readonly gait: Gait = :trot }
 
+// **The count is honest.** No cow appears or vanishes, and one that's hidden or reclaimed stays so.
+pub spec fn keeps_count(before: [Cow], after: [Cow]) -> Bool {
+  after.size == before.size
+    and every i in 0..before.size { before[i].fate == :loose or after[i].fate == before[i].fate }
+}
+
+// Every cow is counted under exactly one fate.
+pub proof fn counts_add_up(herd: Herd) {
+  claim herd.count(:loose) + herd.count(:hidden) + herd.count(:reclaimed) == herd.cows.size
+}
+
 pub fn Herd.new(cells: [Cell]) -> Herd { Herd { cows: cells.map(at => Cow { at, facing: :east }) } }
 
 pub fn Herd.count(self, fate: Fate) -> Size { @cows.count(cow => cow.fate == fate) }
@@ -20,12 +31,16 @@ pub fn Herd.has_cow_at(self, cell: Cell) -> Bool {
 
 // Every cow spins on the spot, and changes to the other gait.
 pub fn Herd.turn(edit self) {
+  claim keeps_count(old @cows, @cows)
+
   @gait = if @gait == :trot { :backward } else { :trot }
   for edit cow in @cows { cow.facing = opposite(cow.facing) }
 }
 
 // Apollo takes back the loose cow in this cell.
 pub fn Herd.give_up(edit self, cell: Cell) {
+  claim keeps_count(old @cows, @cows)
+
   for edit cow in @cows {
     if cow.fate == :loose and cow.at == cell { cow.fate = :reclaimed }
   }
@@ -33,12 +48,16 @@ pub fn Herd.give_up(edit self, cell: Cell) {
 
 // Moves the herd for one beat.
 pub fn Herd.move(edit self, edit land: Land, senses: Senses, edit rng: Rng) {
+  claim keeps_count(old @cows, @cows)
+
   movers = @movers(land, senses)
   for edit cow in @cows {
     if cow.rest > 0 { cow.rest -= 1 }
   }
 
   for index in movers {
+    invariant keeps_count(old @cows, @cows)
+
     cow = @cows[index]
     free = Heading.all.filter(heading => {
       next = cow.at.step(heading)
@@ -60,6 +79,8 @@ pub fn Herd.move(edit self, edit land: Land, senses: Senses, edit rng: Rng) {
 
 // Lists the cows that will try to step, with the leaders first so that they make room for the rest.
 fn Herd.movers(self, land: Land, senses: Senses) -> List<Size> {
+  claim every index in result { index < @cows.size and @cows[index].fate == :loose }
+
   nearest_first = List
     .filled_by(@cows.size, index => Size(index))
     .filter(index => @cows[index].fate == :loose)

@@ -39,6 +39,8 @@ pub type Night {
   busy_until: Size,
   rng: Rng,
 }
+  // **No night runs past its dawn.**
+  claim @beat <= @hours.dawn
 
 // The seed decides only how backing cows stumble.
 pub fn Night.new(chart: Chart, hours: Hours, seed: u64) -> Night {
@@ -60,6 +62,8 @@ pub fn Night.is_over(self) -> Bool { @beat >= @hours.dawn or @herd.count(:loose)
 pub fn Night.is_pursued(self) -> Bool { @beat >= @hours.pursuit }
 
 pub fn Night.play(edit self, action: Action) {
+  claim herd.keeps_count(old @herd.cows, @herd.cows)
+
   if @is_over() { return }
   if action == :turn_herd { return @herd.turn() }
   if action is :walk(heading) {

@@ -1,6 +1,7 @@
 import ./drover { Plan }
 import ./grid { Cell, Heading, right_of }
 import ./land { Land }
+import ./night { Action }
 import ./trail
 
 test "every map fits the screen, and all of it can be reached" {
@@ -73,4 +74,62 @@ test "every night can be won by turning at the right forks, but not by one gait 
   expect cunning.count(hidden => hidden == herd) >= 3
   expect (trotting + backing).all(hidden => hidden < herd - 1)
   expect cunning.sum() > max(trotting.sum(), backing.sum())
+}
+
+// A stretch of a night: one key held down, or some good herding.
+type Beats = Int where 1 <= it <= 25
+type Spell = hold(Action, Beats) | drive(Beats)
+
+test "the rules hold however a night is played" (chapter: Chapter, seed: u64, spells: List<Spell>) {
+  set_time_limit(120s)
+  var night = chapter.begin(seed)
+  for spell in spells {
+    match spell {
+      :hold(action, beats) => for _ in 0..beats { play_checked(edit night, action) }
+      :drive(beats) => for _ in 0..beats {
+        if not night.is_over() {
+          play_checked(edit night, drover.next_action(night, good_plan(chapter)))
+        }
+      }
+    }
+  }
+
+  for _ in night.beat..200 { play_checked(edit night, :wait) }
+  expect night.is_over()
+}
+
+test "the rules hold through each night that's played well" {
+  chapter = each(Chapter.all)
+  var night = chapter.begin(7)
+  while not night.is_over() {
+    play_checked(edit night, drover.next_action(night, good_plan(chapter)))
+  }
+}
+
+// Plays one action, and checks what changed against the brief's own words.
+fn play_checked(edit night: Night, action: Action) {
+  if night.is_over() { return }
+  var prints = copy night.land.prints
+  (cows, hermes, walked) = (night.herd.cows, night.hermes, night.apollo.journey.size)
+  night.play(action)
+
+  for index, cow in night.herd.cows {
+    from = cows[index].at
+    expect night.land.is_open(cow.at) and cow.at.distance_to(from) <= 1
+    expect (cow.fate == :hidden) == night.cave.has(cow.at)
+    if cow.fate != cows[index].fate and cow.fate == :reclaimed {
+      expect cow.at.distance_to(night.apollo.at) <= 1
+    }
+
+    if cow.at != from {
+      expect cow.at == from.step(cow.facing, if night.herd.gait == :trot { 1 } else { -1 })
+      if night.land.ground_at(from) != :rock { prints[from] = cow.facing }
+    }
+  }
+
+  expect night.land.prints == prints
+  standing = night.herd.loose().map(cow => cow.at) + [night.hermes]
+  expect Set.of(standing).size == standing.size
+  expect night.land.is_open(night.hermes) and night.hermes.distance_to(hermes) <= 1
+  expect night.apollo.journey[walked..].all(cell => night.land.is_open(cell))
 }
