@@ -26,6 +26,8 @@ pub data Hours { pursuit: Size, dawn: Size }
 
 pub type Action = walk(Heading) | wait | turn_herd | call
 
+pub type Activity = waiting | tracking | rummaging | chasing | reclaiming
+
 pub type Night {
   pub readonly land: Land,
   pub readonly cave: List<Cell>,
@@ -33,6 +35,7 @@ pub type Night {
   pub readonly hermes: Cell,
   pub readonly herd: Herd,
   pub readonly apollo: Apollo,
+  pub readonly activity: Activity = :waiting,
   pub readonly hours: Hours,
   pub readonly beat: Size = 0,
   // The beat at which Apollo next moves.
@@ -106,10 +109,13 @@ fn Night.move_apollo(edit self) {
   seen = @sighting()
   if seen is some(cow) and cow.distance_to(@apollo.at) <= 1 {
     @herd.give_up(cow)
+    @activity = :reclaiming
     @busy_until = @beat + beats_to_reclaim
   } else {
     @apollo.step(@land, seen)
+    @activity = if seen is none { :tracking } else { :chasing }
     if seen is none and trail.is_dead_end(@land, @apollo.at) {
+      @activity = :rummaging
       @busy_until = @beat + beats_to_rummage
     }
   }

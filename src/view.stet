@@ -4,6 +4,7 @@ import extra/tui { Frame, Key, Style }
 import ./board
 import ./night { Action, Night }
 import ./palette
+import ./status
 
 const columns = board.columns
 const rows = board.rows + 4
@@ -22,8 +23,15 @@ const action_keys: List<(Key, Action)> = [
   (:char('c'), :call),
 ]
 
+const night_keys: List<(Str, Str)> = [
+  ("arrows", "walk"),
+  ("space", "turn herd"),
+  ("z", "wait"),
+  ("c", "call"),
+  ("q", "quit"),
+]
+
 const plain = Style { color: palette.text, background: palette.sky }
-const faint = Style { color: palette.faint, background: palette.sky }
 
 // This runs again after every key or timer, so change the state only inside a handler, such as
 // `if ui.is_pressed(…)` or `if ui.every(…)`.
@@ -55,6 +63,10 @@ fn page(night: Night) -> Frame {
   clear(edit frame)
   board.draw(edit map, night)
   frame.put_frame(0, 1, map)
-  frame.put(1, rows - 1, "arrows walk   space turn the herd   z wait   c call   q quit", faint)
+  status.put_right(edit frame, 0, status.tally(night))
+  frame.put_row(1, rows - 3, [status.gait(night)])
+  frame.put_row(27, rows - 3, [status.pursuit(night)])
+  status.put_right(edit frame, rows - 3, status.moon(night))
+  frame.put_row(1, rows - 1, status.key_line(night_keys))
   frame
 }
