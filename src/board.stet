@@ -1,5 +1,5 @@
 // Draws the land and everyone on it. A cell is two columns wide, so that it looks square.
-import extra/tui { Frame, Style }
+import extra/tui { Color, Frame, Style }
 import ./forecast
 import ./grid { Cell, Heading, opposite }
 import ./land { Ground, Land }
@@ -10,40 +10,64 @@ import ./trail
 pub const columns = land.width * 2
 pub const rows = land.height
 
+pub const hermes_glyph = "}H"
+pub const apollo_glyph = "☼A"
+pub const cave_glyph = "∩∩"
+
 pub fn draw(edit frame: Frame, night: Night) {
-  read_cells = fork_passes(night.land)
+  draw_land(edit frame, night, is_faded: false)
+  sign = Style { color: palette.apollo, background: palette.ink, bold: true }
+  for fork, heading in forecast.choices(night.apollo, night.land) {
+    put(edit frame, fork, "☼{arrow(heading)}", sign)
+  }
+
+  draw_herd(edit frame, night)
+  put(edit frame, night.hermes, hermes_glyph, figure(palette.hermes))
+  if night.is_pursued() { draw_apollo(edit frame, night.apollo.at) }
+}
+
+pub fn draw_land(edit frame: Frame, night: Night, is_faded: Bool) {
+  lit = fork_passes(night.land)
   for y in 0..land.height {
     for x in 0..land.width {
       cell = Cell { x, y }
-      draw_ground(edit frame, night, cell, is_lit: read_cells.has(cell))
+      ground = night.land.ground_at(cell)
+      background = if is_faded {
+        palette.faded(ground)
+      } else {
+        palette.ground(ground, lit.has(cell))
+      }
+
+      // A faded map keeps only the prints that Apollo reads.
+      if night.land.print_at(cell) is some(facing) and (lit.has(cell) or not is_faded) {
+        style = Style { color: print_color(night, cell, facing), background, bold: lit.has(cell) }
+        put(edit frame, cell, "{arrow(facing)} ", style)
+      } else {
+        glyph = if is_faded and ground != :cliff { "  " } else { texture(ground, cell) }
+        put(edit frame, cell, glyph, Style { color: palette.texture(ground), background })
+      }
     }
   }
 
   for cell in night.cave {
-    put(edit frame, cell, "∩∩", Style { color: palette.cave, background: palette.ink, bold: true })
-  }
-
-  for fork, heading in forecast.choices(night.apollo, night.land) {
-    put(edit frame, fork, "☼{arrow(heading)}", Style {
-      color: palette.apollo,
+    put(edit frame, cell, cave_glyph, Style {
+      color: palette.cave,
       background: palette.ink,
       bold: true,
     })
   }
+}
 
+pub fn draw_herd(edit frame: Frame, night: Night) {
   hide = if night.herd.gait == :trot { palette.trotting } else { palette.backing }
-  for cow in night.herd.loose() {
-    put(edit frame, cow.at, cow_glyph(cow.facing), Style { color: palette.ink, background: hide })
-  }
-
-  hermes = Style { color: palette.ink, background: palette.hermes, bold: true }
-  put(edit frame, night.hermes, "}H", hermes)
-  if night.is_pursued() { draw_apollo(edit frame, night.apollo.at) }
+  for cow in night.herd.loose() { put(edit frame, cow.at, cow_glyph(cow.facing), figure(hide)) }
 }
 
-fn draw_apollo(edit frame: Frame, at: Cell) {
-  put(edit frame, at, "☼A", Style { color: palette.ink, background: palette.apollo, bold: true })
+pub fn draw_apollo(edit frame: Frame, at: Cell) {
+  put(edit frame, at, apollo_glyph, figure(palette.apollo))
 }
+
+pub fn figure(color: Color) -> Style { Style { color: palette.ink, background: color, bold: true } }
 
 // The cells whose prints Apollo reads at a fork.
 fn fork_passes(ground: Land) -> Set<Cell> {
@@ -55,21 +79,11 @@ fn fork_passes(ground: Land) -> Set<Cell> {
   cells
 }
 
-fn draw_ground(edit frame: Frame, night: Night, cell: Cell, is_lit: Bool) {
-  ground = night.land.ground_at(cell)
-  background = palette.ground(ground, is_lit)
-  if night.land.print_at(cell) is some(facing) {
-    // A print that points away from the cave has the color of a backing cow.
-    behind = cell.step(opposite(facing))
-    is_lying = night.land.is_open(behind) and night.to_cave.at(behind) < night.to_cave.at(cell)
-    color = if is_lying { palette.backing } else { palette.trotting }
-    put(edit frame, cell, "{arrow(facing)} ", Style { color, background, bold: is_lit })
-  } else {
-    put(edit frame, cell, texture(ground, cell), Style {
-      color: palette.texture(ground),
-      background,
-    })
-  }
+// A print that points away from the cave has the color of a backing cow.
+fn print_color(night: Night, cell: Cell, facing: Heading) -> Color {
+  behind = cell.step(opposite(facing))
+  is_lying = night.land.is_open(behind) and night.to_cave.at(behind) < night.to_cave.at(cell)
+  if is_lying { palette.backing } else { palette.trotting }
 }
 
 table arrow(facing: Heading) -> Str {
@@ -86,7 +100,7 @@ table cow_glyph(facing: Heading) -> Str {
   :west  => "◄Ω"
 }
 
-fn put(edit frame: Frame, cell: Cell, glyph: Str, style: Style) {
+pub fn put(edit frame: Frame, cell: Cell, glyph: Str, style: Style) {
   frame.put(cell.x * 2, cell.y, glyph, style)
 }
 

@@ -30,3 +30,11 @@ pub table texture(kind: Ground) -> Color {
   :grass => :rgb(78, 136, 82)
   :rock  => :rgb(120, 124, 138)
 }
+
+// The ground under the map of Apollo's journey.
+pub table faded(kind: Ground) -> Color {
+  :cliff => sky
+  :sand  => :rgb(62, 52, 36)
+  :grass => :rgb(26, 50, 34)
+  :rock  => :rgb(48, 50, 60)
+}

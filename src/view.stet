@@ -2,6 +2,7 @@
 import extra/term_ui as ui
 import extra/tui { Frame, Key, Style }
 import ./board
+import ./ending
 import ./night { Action, Night }
 import ./palette
 import ./status
@@ -61,12 +62,19 @@ fn clear(edit frame: Frame) {
 fn page(night: Night) -> Frame {
   var frame = Frame.new((columns, rows)), map = Frame.new((board.columns, board.rows))
   clear(edit frame)
-  board.draw(edit map, night)
-  frame.put_frame(0, 1, map)
   status.put_right(edit frame, 0, status.tally(night))
-  frame.put_row(1, rows - 3, [status.gait(night)])
-  frame.put_row(27, rows - 3, [status.pursuit(night)])
-  status.put_right(edit frame, rows - 3, status.moon(night))
+  if night.is_over() {
+    ending.draw_map(edit map, night, night.apollo.journey.size)
+    frame.put_row(1, rows - 3, ending.count_line(night))
+    frame.put_row(1, rows - 2, ending.journey_line(night))
+  } else {
+    board.draw(edit map, night)
+    frame.put_row(1, rows - 3, [status.gait(night)])
+    frame.put_row(27, rows - 3, [status.pursuit(night)])
+    status.put_right(edit frame, rows - 3, status.moon(night))
+  }
+
+  frame.put_frame(0, 1, map)
   frame.put_row(1, rows - 1, status.key_line(night_keys))
   frame
 }

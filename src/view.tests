@@ -32,3 +32,9 @@ test "a fork shows which way Apollo will go" { expect screen_after("").contains(
 test "a small terminal is asked to grow" {
   expect screen_after("", each((79, 24), (80, 23))).contains("at least 80 by 24")
 }
+
+test "the night ends with a count and a map" {
+  screen = screen_after("z".repeat(70))
+  expect screen.contains("You hid 0 of 5 cattle. Apollo took back 5.")
+  expect screen.contains("and never left the road.") and screen.contains("┏━━━━━┓")
+}
