@@ -1,5 +1,5 @@
 // Draws the land and everyone on it. A cell is two columns wide, so that it looks square.
-import extra/tui { Color, Frame, Style }
+import extra/tui { Color, Frame, Run, Style }
 import ./forecast
 import ./grid { Cell, Heading, opposite }
 import ./land { Ground, Land }
@@ -69,6 +69,12 @@ pub fn draw_apollo(edit frame: Frame, at: Cell) {
 
 pub fn figure(color: Color) -> Style { Style { color: palette.ink, background: color, bold: true } }
 
+// A sample of the ground, for the legend.
+pub fn swatch(ground: Ground) -> Run {
+  style = Style { color: palette.texture(ground), background: palette.ground(ground, true) }
+  Run { text: texture(ground, Cell { x: 1, y: 0 }), style }
+}
+
 // The cells whose prints Apollo reads at a fork.
 fn fork_passes(ground: Land) -> Set<Cell> {
   var cells = Set<Cell>()
@@ -93,7 +99,7 @@ table arrow(facing: Heading) -> Str {
   :west  => "←"
 }
 
-table cow_glyph(facing: Heading) -> Str {
+pub table cow_glyph(facing: Heading) -> Str {
   :north => "Ω▲"
   :east  => "Ω►"
   :south => "Ω▼"

@@ -6,8 +6,7 @@ import io
 import screen_io { ScreenIo }
 import terminal
 import extra/term_ui as ui
-import ./night { Night }
-import ./story { Chapter }
+import ./app { App }
 import ./view
 
 // Hermes and the Backward Herd: hide Apollo's cattle, and make their tracks lie to him.
@@ -17,9 +16,9 @@ data Options is cli.Cli {}
 const time_to_stop = 5s
 
 // Takes over the terminal, runs the view until it ends, and then puts the terminal back.
-fn run_on_screen(edit night: Night) -> ui.Ending {
+fn run_on_screen(edit app: App) -> ui.Ending {
   (ending, received) = terminal.full_screen(time_to_stop, screen => with ScreenIo = screen.io() {
-    ui.run(edit night, (edit draft, edit provider) => with ui.View = edit provider {
+    ui.run(edit app, (edit draft, edit provider) => with ui.View = edit provider {
       view.show(edit draft)
     })
   })
@@ -31,8 +30,8 @@ fn run_on_screen(edit night: Night) -> ui.Ending {
 
 fn main() -> u8 {
   _ = cli.read<Options>("hermes") catch e { return cli.report(e) }
-  var night = Chapter.pieria.begin(Random.bytes(8).load_le64(0))
-  ending = run_on_screen(edit night) catch e {
+  var app = App.new(Random.bytes(8).load_le64(0))
+  ending = run_on_screen(edit app) catch e {
     return io.report(1, "hermes: can't use the terminal: {e}")
   }
 

@@ -5,12 +5,12 @@ import ./night { Hours, Night }
 const dawn = 200
 
 // `pursuit` is the herd's head start, in beats. It's set so that a plain trot is overtaken.
-pub table Chapter | title: Str                  | pursuit: Size {
-  pieria          | "The Pastures of Pieria"    | 40
-  onchestus       | "The Meadows of Onchestus"  | 56
-  kithairon       | "The Crags of Kithairon"    | 33
-  alpheios        | "The Fords of the Alpheios" | 30
-  pylos           | "The Sands of Pylos"        | 33
+pub table Chapter | title: Str                  | pursuit: Size | hint: Str {
+  pieria          | "The Pastures of Pieria"    | 40            | "Turn the herd as it enters the first fork's lit pass, and watch the sign."
+  onchestus       | "The Meadows of Onchestus"  | 56            | "Cows dawdle on grass, so keep close. A long dead end buys the most time."
+  kithairon       | "The Crags of Kithairon"    | 33            | "Rock takes no prints, so save your backward steps for sand."
+  alpheios        | "The Fords of the Alpheios" | 30            | "One wrong way loops around, and could bring him out in front of you."
+  pylos           | "The Sands of Pylos"        | 33            | "He's close behind. Only the last cows' prints count, so turn late."
 }
 
 const pieria: [u8] = embed "maps/pieria.txt"

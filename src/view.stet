@@ -1,11 +1,14 @@
 // What the screen shows, and what each key does.
 import extra/term_ui as ui
 import extra/tui { Frame, Key, Style }
+import ./app { App, Page }
 import ./board
 import ./ending
-import ./night { Action, Night }
+import ./night { Action }
 import ./palette
-import ./status
+import ./rules
+import ./status { words }
+import ./story { Chapter }
 
 const columns = board.columns
 const rows = board.rows + 4
@@ -24,34 +27,57 @@ const action_keys: List<(Key, Action)> = [
   (:char('c'), :call),
 ]
 
-const night_keys: List<(Str, Str)> = [
-  ("arrows", "walk"),
-  ("space", "turn herd"),
-  ("z", "wait"),
-  ("c", "call"),
-  ("q", "quit"),
-]
+const chapter_keys = "12345"
+
+// How long the ending takes to draw each step of Apollo's journey.
+const trace_time = 25ms
+
+table key_help(page: Page) -> [(Str, Str)] {
+  :rules  => [("enter", "play"), ("1-5", "choose a night"), ("q", "quit")]
+  :night  => [("arrows", "walk"), ("space", "turn herd"), ("z", "wait"), ("c", "call"), ("r", "restart"), ("?", "rules"), ("q", "quit")]
+  :ending => [("enter", "go on"), ("r", "try again"), ("?", "rules"), ("q", "quit")]
+}
 
 const plain = Style { color: palette.text, background: palette.sky }
 
 // This runs again after every key or timer, so change the state only inside a handler, such as
 // `if ui.is_pressed(…)` or `if ui.every(…)`.
-pub fn show(edit night: Night) {
+pub fn show(edit app: App) {
   if ui.is_pressed(:char('q')) { ui.quit() }
   ui.with_size((screen_columns, screen_rows) => {
     if screen_columns < columns or screen_rows < rows {
       return ui.text("Make the terminal at least {columns} by {rows}, or press q to quit.")
     }
 
-    for (key, action) in action_keys {
-      if ui.is_pressed(key) { night.play(action) }
-    }
-
+    handle_events(edit app)
     ui.canvas((edit screen) => {
       clear(edit screen)
-      screen.put_frame((screen_columns - columns) / 2, (screen_rows - rows) / 2, page(night))
+      screen.put_frame((screen_columns - columns) / 2, (screen_rows - rows) / 2, page(app))
     })
   })
+}
+
+fn handle_events(edit app: App) {
+  match app.page() {
+    :rules => {
+      if ui.is_pressed(:enter) or ui.is_pressed(:escape) { app.close_rules() }
+      for i, digit in chapter_keys.char_list() {
+        if ui.is_pressed(:char(digit)) { app.begin(Chapter.all[i]) }
+      }
+
+      return
+    }
+    :night => for (key, action) in action_keys {
+      if ui.is_pressed(key) { app.play(action) }
+    }
+    :ending => {
+      if app.is_tracing() and ui.every("trace", trace_time) { app.trace_on() }
+      if ui.is_pressed(:enter) { app.go_on() }
+    }
+  }
+
+  if ui.is_pressed(:char('r')) { app.begin(app.chapter) }
+  if ui.is_pressed(:char('?')) { app.open_rules() }
 }
 
 fn clear(edit frame: Frame) {
@@ -59,22 +85,43 @@ fn clear(edit frame: Frame) {
   for row in 0..frame.rows { frame.put(0, row, blank, plain) }
 }
 
-fn page(night: Night) -> Frame {
-  var frame = Frame.new((columns, rows)), map = Frame.new((board.columns, board.rows))
+fn page(app: App) -> Frame {
+  var frame = Frame.new((columns, rows))
   clear(edit frame)
-  status.put_right(edit frame, 0, status.tally(night))
-  if night.is_over() {
-    ending.draw_map(edit map, night, night.apollo.journey.size)
-    frame.put_row(1, rows - 3, ending.count_line(night))
-    frame.put_row(1, rows - 2, ending.journey_line(night))
-  } else {
-    board.draw(edit map, night)
-    frame.put_row(1, rows - 3, [status.gait(night)])
-    frame.put_row(27, rows - 3, [status.pursuit(night)])
-    status.put_right(edit frame, rows - 3, status.moon(night))
+  match app.page() {
+    :rules => rules.draw(edit frame, app)
+    :night => draw_night(edit frame, app)
+    :ending => draw_ending(edit frame, app)
   }
 
-  frame.put_frame(0, 1, map)
-  frame.put_row(1, rows - 1, status.key_line(night_keys))
+  frame.put_row(1, rows - 1, status.key_line(key_help(app.page())))
   frame
+}
+
+fn draw_heading(edit frame: Frame, app: App) {
+  frame.put_row(1, 0, [
+    words("Night {Int(app.chapter) + 1}  ", palette.faint),
+    words(app.chapter.title, bold: true),
+  ])
+  status.put_right(edit frame, 0, status.tally(app.night))
+}
+
+fn draw_night(edit frame: Frame, app: App) {
+  draw_heading(edit frame, app)
+  var map = Frame.new((board.columns, board.rows))
+  board.draw(edit map, app.night)
+  frame.put_frame(0, 1, map)
+  frame.put_row(1, rows - 3, [status.gait(app.night)])
+  frame.put_row(27, rows - 3, [status.pursuit(app.night)])
+  status.put_right(edit frame, rows - 3, status.moon(app.night))
+  frame.put_row(1, rows - 2, [words(app.chapter.hint, palette.faint)])
+}
+
+fn draw_ending(edit frame: Frame, app: App) {
+  draw_heading(edit frame, app)
+  var map = Frame.new((board.columns, board.rows))
+  ending.draw_map(edit map, app.night, app.traced)
+  frame.put_frame(0, 1, map)
+  frame.put_row(1, rows - 3, ending.count_line(app.night))
+  frame.put_row(1, rows - 2, ending.journey_line(app.night))
 }

@@ -1,12 +1,15 @@
 // A Session runs the view with no terminal.
-import ./story { Chapter }
 
-// Returns the text on the screen after these keys are typed.
+fn render(edit session: ui.Session, edit app: App) -> Text {
+  session.render((edit provider) => with ui.View = edit provider { show(edit app) }).text()
+}
+
+// Returns the text on the screen after the first night is begun and these keys are typed.
 fn screen_after(keys: Str, size: (Int, Int) = (80, 24)) -> Text {
-  var night = Chapter.pieria.begin(1), session = ui.Session.new(size)
-  _ = session.render((edit provider) => with ui.View = edit provider { show(edit night) })
-  session.send_keys(keys)
-  session.render((edit provider) => with ui.View = edit provider { show(edit night) }).text()
+  var app = App.new(1), session = ui.Session.new(size)
+  _ = render(edit session, edit app)
+  session.send_keys("\r{keys}")
+  render(edit session, edit app)
 }
 
 test "an arrow or a letter moves Hermes" {
@@ -33,8 +36,46 @@ test "a small terminal is asked to grow" {
   expect screen_after("", each((79, 24), (80, 23))).contains("at least 80 by 24")
 }
 
-test "the night ends with a count and a map" {
-  screen = screen_after("z".repeat(70))
+test "the night ends with a count, and a map that's traced out a step at a time" {
+  var app = App.new(1), session = ui.Session.new((80, 24))
+  expect render(edit session, edit app).contains("HERMES AND THE BACKWARD HERD")
+  session.send_keys("\r{"z".repeat(70)}")
+  screen = render(edit session, edit app)
   expect screen.contains("You hid 0 of 5 cattle. Apollo took back 5.")
-  expect screen.contains("and never left the road.") and screen.contains("┏━━━━━┓")
+  expect screen.contains("and never left the road.") and not screen.contains("━")
+  for _ in 0..10 {
+    session.advance(trace_time)
+    _ = render(edit session, edit app)
+  }
+
+  expect render(edit session, edit app).contains("┏━━━━━┓") and session.next_timeout() is none
+}
+
+test "reading the rules doesn't disturb the night, and r begins it again" {
+  expect screen_after("zz?").contains("choose a night")
+  expect screen_after("zz?zz\r") == screen_after("zz")
+  expect screen_after("dd r") == screen_after("")
+}
+
+test "a digit chooses a night, and its hint and keys fit on the screen" {
+  chapter = each(Chapter.all)
+  screen = screen_after("?{Int(chapter) + 1}")
+  expect screen.contains(chapter.title)
+    and screen.contains(chapter.hint)
+    and screen.contains("q quit")
+}
+
+test "a large terminal has the game in its middle" {
+  expect screen_after("", (120, 40)).lines()[8].starts_with("{" ".repeat(21)}Night 1")
+}
+
+test "any keys leave a page on the screen" (choices: List<(u8, u8)>) {
+  set_time_limit(120s)
+  var app = App.new(1), session = ui.Session.new((80, 24))
+  _ = render(edit session, edit app)
+  for (choice, times) in choices.first_items(12) {
+    events = session.active_events().filter(event => event is not :key(:char('q'), _))
+    for _ in 0..=times % 16 { session.send_event(events[choice % events.size]) }
+    expect render(edit session, edit app).contains("q quit")
+  }
 }

@@ -1,6 +1,4 @@
 // Types into the built program, PROGRAM, on a terminal of its own, and checks what it draws.
-//
-// Keep this to starting, a key or two and quitting. Test whole screens with a ui.Session.
 import exec
 import net
 import settings
@@ -28,9 +26,16 @@ fn main() {
   :started(child) = exec.start(program, options) else panic("it didn't start")
   terminal = Exec.stream(child, :input) else panic("it has no terminal")
   var screen = tui.Pane.new(80, 24, 0)
-  wait_for(terminal, edit screen, "░░}H")
-  terminal.add("d".bytes)
-  wait_for(terminal, edit screen, " }H")
+  wait_for(terminal, edit screen, "HERMES AND THE BACKWARD HERD")
+  terminal.add("\rd ".bytes)
+  wait_for(terminal, edit screen, "The herd walks BACKWARD.")
+
+  // Hermes stands still until Apollo has taken back the whole herd.
+  terminal.add("z".repeat(200).bytes)
+  wait_for(terminal, edit screen, "You hid 0 of 5 cattle. Apollo took back 5.")
+  wait_for(terminal, edit screen, "━")
+  terminal.add("\r".bytes)
+  wait_for(terminal, edit screen, "Night 2")
   terminal.add("q".bytes)
 
   // Read to the end, since it can't end while the terminal's buffer is full.

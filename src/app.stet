@@ -1,0 +1,57 @@
+// The game around the nights: which one is being played, and the best count for each.
+import random { Rng }
+import ./night { Action, Night }
+import ./story { Chapter }
+
+pub type Page = rules | night | ending
+
+pub type App {
+  pub readonly chapter: Chapter,
+  pub readonly night: Night,
+  // How many cells of Apollo's journey the ending has drawn so far.
+  pub readonly traced: Size = 1,
+  // The most cattle hidden on each night that has been finished.
+  pub readonly best: Map<Chapter, Size> = Map(),
+  is_reading_rules: Bool = true,
+  seeds: Rng,
+}
+
+pub fn App.new(seed: u64) -> App {
+  App { chapter: :pieria, night: Chapter.pieria.begin(seed), seeds: random.new(seed) }
+}
+
+pub fn App.page(self) -> Page {
+  if @is_reading_rules { :rules } else if @night.is_over() { :ending } else { :night }
+}
+
+pub fn App.open_rules(edit self) { @is_reading_rules = true }
+
+pub fn App.close_rules(edit self) { @is_reading_rules = false }
+
+pub fn App.begin(edit self, chapter: Chapter) {
+  @chapter = chapter
+  @night = chapter.begin(@seeds.next())
+  @traced = 1
+  @is_reading_rules = false
+}
+
+// After the last night come the rules, which list the best counts.
+pub fn App.go_on(edit self) {
+  next = Chapter.all.get(Int(@chapter) + 1)
+  @begin(next else :pieria)
+  @is_reading_rules = next is none
+}
+
+pub fn App.play(edit self, action: Action) {
+  @night.play(action)
+  if @night.is_over() {
+    edit best = @best.get_or_insert(@chapter, 0)
+    best = max(best, @night.herd.count(:hidden))
+  }
+}
+
+pub fn App.is_tracing(self) -> Bool { @traced < @night.apollo.journey.size }
+
+pub fn App.trace_on(edit self) {
+  if @is_tracing() { @traced += 1 }
+}

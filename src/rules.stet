@@ -1,0 +1,54 @@
+// The first page: the story, how to play, and the list of nights.
+import extra/tui { Frame, Run }
+import ./app { App }
+import ./board
+import ./palette
+import ./status { words }
+import ./story { Chapter }
+
+const story_lines: List<Text> = [
+  "You are Hermes, one day old, and these are Apollo's cattle. Chase them into",
+  "the cave before he overtakes you. He's three times as fast, but until he sees",
+  "the herd he has only its hoofprints to go by.",
+  "",
+  "At each fork he reads the lit passes, and follows the prints that lead away.",
+  "A print points the way the cow FACED. So walk the herd backward through the",
+  "pass, and he'll try every other way first. Backing cows are slow, and stumble.",
+  "The newest print in a cell is all he finds. Time passes only when you move.",
+]
+
+pub fn draw(edit frame: Frame, app: App) {
+  frame.put_row(25, 1, [words("HERMES AND THE BACKWARD HERD", palette.apollo, bold: true)])
+  for i, line in story_lines { frame.put_row(1, 3 + i, [words(line)]) }
+  for i, (sample, meaning) in legend() { frame.put_row(1, 13 + i, [sample, words(" {meaning}")]) }
+  for i, chapter in Chapter.all { frame.put_row(43, 13 + i, night_line(app, chapter)) }
+}
+
+fn legend() -> List<(Run, Text)> {
+  [
+    (
+      Run { text: board.hermes_glyph, style: board.figure(palette.hermes) },
+      "you. Cows run from you",
+    ),
+    (
+      Run { text: board.cow_glyph(:east), style: board.figure(palette.trotting) },
+      "a cow, facing east",
+    ),
+    (Run { text: board.apollo_glyph, style: board.figure(palette.apollo) }, "Apollo"),
+    (words("☼↑", palette.apollo, bold: true), "the way he'll go, as things stand"),
+    (words(board.cave_glyph, palette.cave, bold: true), "the cave, where cows are safe"),
+    (board.swatch(:sand), "sand takes prints"),
+    (board.swatch(:grass), "grass does too, and cows dawdle"),
+    (board.swatch(:rock), "rock takes none"),
+  ]
+}
+
+fn night_line(app: App, chapter: Chapter) -> List<Run> {
+  color = if chapter == app.chapter { palette.hermes } else { palette.text }
+  best = if app.best.get(chapter) is some(hidden) { "hid {hidden}" } else { "" }
+  [
+    words("{Int(chapter) + 1} ", bold: true),
+    words(chapter.title.pad_end(27), color),
+    words(best, palette.cave),
+  ]
+}
