@@ -78,6 +78,7 @@ pub fn Herd.move(edit self, edit land: Land, senses: Senses, edit rng: Rng) {
 }
 
 // Lists the cows that will try to step, with the leaders first so that they make room for the rest.
+// A cow that takes fright also stirs the cows that it touches.
 fn Herd.movers(self, land: Land, senses: Senses) -> List<Size> {
   claim every index in result { index < @cows.size and @cows[index].fate == :loose }
 
@@ -89,14 +90,14 @@ fn Herd.movers(self, land: Land, senses: Senses) -> List<Size> {
   var stirred = List<Size>()
   for index in nearest_first {
     at = @cows[index].at
-    reach = if senses.is_calling {
-      instinct.earshot
+    is_stirred = if senses.is_calling {
+      senses.answers_call(at)
     } else {
-      instinct.flight_distance(land.ground_at(at))
+      senses.to_hermes.at(at) <= instinct.flight_distance(land.ground_at(at))
+        or stirred.any(other => @cows[other].at.distance_to(at) == 1)
     }
 
-    is_jostled = stirred.any(other => @cows[other].at.distance_to(at) == 1)
-    if senses.to_hermes.at(at) <= reach or is_jostled { stirred.push(index) }
+    if is_stirred { stirred.push(index) }
   }
 
   stirred.retain(index => @cows[index].rest == 0)

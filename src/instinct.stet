@@ -1,11 +1,11 @@
 // Where a cow wants to go. The feel of the herding is all here, and none of the game's promises.
 import random { Rng }
 import ./cow { Cow, Gait }
-import ./grid { Cell, Heading, right_of }
+import ./grid { Cell, Heading, opposite, right_of }
 import ./land { Distances, Ground }
 
 // How many steps away a cow hears Hermes call.
-pub const earshot = 12
+const earshot = 12
 
 // A backing cow stumbles sideways on one step in this many.
 const stumble_odds = 4
@@ -38,10 +38,15 @@ pub fn Senses.is_homeward(self, from: Cell, heading: Heading) -> Bool {
   @to_cave.at(from.step(heading)) < @to_cave.at(from)
 }
 
+// A call moves the cows in earshot that aren't yet well ahead of Hermes.
+pub fn Senses.answers_call(self, at: Cell) -> Bool {
+  @to_hermes.at(at) <= earshot and @to_cave.at(at) > @to_cave.at(@hermes) - at_heels
+}
+
 // Picks one of the `free` headings for a cow that's on the move, or none if it would rather stand.
 pub fn choose(cow: Cow, gait: Gait, free: [Heading], senses: Senses, edit rng: Rng) -> Heading? {
   wanted = try if senses.is_calling {
-    come(cow, free, senses)
+    catch_up(cow, gait, free, senses)
   } else {
     flee(cow, gait, free, senses)
   }
@@ -54,14 +59,18 @@ pub fn choose(cow: Cow, gait: Gait, free: [Heading], senses: Senses, edit rng: R
   wanted
 }
 
-fn come(cow: Cow, free: [Heading], senses: Senses) -> Heading? {
-  free
-    .filter(heading => senses.to_hermes.at(cow.at.step(heading)) < senses.to_hermes.at(cow.at))
-    .min_by(heading => away_from(senses.hermes, cow.at, heading))
+// A cow that's called isn't afraid. It makes for the cave, and steps around Hermes if it has to.
+fn catch_up(cow: Cow, gait: Gait, free: [Heading], senses: Senses) -> Heading? {
+  homeward = free.filter(heading => senses.is_homeward(cow.at, heading))
+  if homeward.is_empty() and senses.to_hermes.at(cow.at) == 1 {
+    return free.first_where(heading => away_from(senses.hermes, cow.at, heading) == 0)
+  }
+
+  homeward.first_where(heading => heading != opposite(cow.course(gait))) else homeward.first()
 }
 
 // A cow leaves the way to the cave only when Hermes is at its heels, so one that he has overtaken
-// waits to be fetched.
+// waits to be fetched or called.
 fn flee(cow: Cow, gait: Gait, free: [Heading], senses: Senses) -> Heading? {
   is_pressed = senses.to_hermes.at(cow.at) <= at_heels
   free

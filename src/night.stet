@@ -93,6 +93,11 @@ fn Night.move_herd(edit self, is_calling: Bool) {
   @herd.move(edit @land, senses, edit @rng)
 }
 
+// Whether Hermes has left a cow behind him, where chasing the others won't move it.
+pub fn Night.has_straggler(self) -> Bool {
+  @herd.loose().any(cow => @to_cave.at(cow.at) > @to_cave.at(@hermes) + 1)
+}
+
 // Where the nearest cow is that Apollo can see.
 pub fn Night.sighting(self) -> Cell? {
   @herd.cows

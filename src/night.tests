@@ -62,12 +62,21 @@ test "a cow lets Hermes come nearer on grass than on sand" {
   expect on_grass.herd.cows[0].at.x == 4 and on_sand.herd.cows[0].at.x == 6
 }
 
-test "a cow comes to a call from within earshot, and writes over its own prints" {
-  var night = night_on("Hc...........,cO")
-  night.repeat(:wait, 3)
-  night.repeat(:call, 9)
-  expect night.herd.cows.map(cow => cow.at.x) == [1, 14]
-  expect night.top_prints(5) == [none, :east, :west, :west, :west]
+test "a call brings a straggler around Hermes, and leaves the cows that are ahead or out of earshot" {
+  var night = night_on("c.........c...H...c...O\n.......................")
+  expect night.has_straggler()
+  night.repeat(:call, 12)
+  expect night.herd.cows[0].at.x == 0 and night.herd.cows[2].at.x == 18
+  expect night.to_cave.at(night.herd.cows[1].at) == night.to_cave.at(night.hermes) - 2
+}
+
+test "the last cow's prints replace the first one's" {
+  var night = night_on("Hc.c..........O")
+  night.repeat(:wait, 2)
+  expect night.top_prints(5)[1..] == [:east, :east, :east, :east]
+  night.play(:turn_herd)
+  night.repeat(:walk(:east), 4)
+  expect night.top_prints(5)[1..] == [:east, :east, :west, :west]
 }
 
 test "cows that reach the cave are hidden, and make room for the rest" {

@@ -20,13 +20,14 @@ test "an arrow or a letter moves Hermes" {
 test "a cow shows which way it faces, and leaves arrows behind it" {
   expect screen_after("dd").contains("→ → Ω►")
   expect screen_after("dd ").contains("→ → ◄Ω")
-  expect screen_after("ddzzzc").contains("◄Ω← ")
+  expect screen_after("dd dz").contains("← ")
 }
 
 test "the status lines follow the night" {
   expect screen_after("").contains("hidden 0  loose 5  caught 0")
   expect screen_after("zz").contains("The herd trots forward.   Apollo sets out in 38.")
   expect screen_after(" ").contains("BACKWARD")
+  expect screen_after(" {"d".repeat(16)}").contains("A cow is behind you.")
   expect screen_after("z".repeat(41)).contains("Apollo has caught a cow!")
 }
 
