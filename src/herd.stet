@@ -19,7 +19,9 @@ pub proof fn counts_add_up(herd: Herd) {
   claim herd.count(:loose) + herd.count(:hidden) + herd.count(:reclaimed) == herd.cows.size
 }
 
-pub fn Herd.new(cells: [Cell]) -> Herd { Herd { cows: cells.map(at => Cow { at, facing: :east }) } }
+pub fn Herd.new(cells: [Cell], facing: Heading) -> Herd {
+  Herd { cows: cells.map(at => Cow { at, facing }) }
+}
 
 pub fn Herd.count(self, fate: Fate) -> Size { @cows.count(cow => cow.fate == fate) }
 

@@ -47,13 +47,14 @@ pub type Night {
 
 // The seed decides only how backing cows stumble.
 pub fn Night.new(chart: Chart, hours: Hours, seed: u64) -> Night {
+  pasture = trail.clearing_of(chart.hermes)
   Night {
     land: chart.land,
     cave: chart.cave,
     to_cave: chart.land.distances_from(chart.cave),
     hermes: chart.hermes,
-    herd: Herd.new(chart.cows),
-    apollo: Apollo.new(trail.clearing_of(chart.hermes)),
+    herd: Herd.new(chart.cows, facing: trail.passes(chart.land, pasture).first() else :east),
+    apollo: Apollo.new(pasture),
     hours,
     busy_until: hours.pursuit,
     rng: random.new(seed),

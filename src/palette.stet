@@ -13,21 +13,22 @@ pub const apollo: Color = :rgb(255, 205, 50)
 pub const trotting: Color = :rgb(245, 240, 228)
 pub const backing: Color = :rgb(255, 160, 215)
 
-// The passes beside a fork are lit, since their prints are the ones that matter.
+// The passes beside a fork are lit, since their prints are the ones that matter. These shades
+// still read as sand and grass when a terminal rounds them to its 256 colors.
 pub table ground(kind: Ground, is_lit: Bool) -> Color {
   :cliff | _     => sky
-  :sand  | false => :rgb(98, 80, 50)
-  :sand  | true  => :rgb(132, 108, 66)
-  :grass | false => :rgb(34, 72, 44)
-  :grass | true  => :rgb(52, 104, 60)
+  :sand  | false => :rgb(114, 86, 40)
+  :sand  | true  => :rgb(148, 118, 64)
+  :grass | false => :rgb(20, 80, 30)
+  :grass | true  => :rgb(34, 118, 44)
   :rock  | false => :rgb(70, 74, 88)
   :rock  | true  => :rgb(96, 100, 116)
 }
 
 pub table texture(kind: Ground) -> Color {
   :cliff => :rgb(44, 50, 86)
-  :sand  => :rgb(150, 126, 82)
-  :grass => :rgb(78, 136, 82)
+  :sand  => :rgb(165, 135, 85)
+  :grass => :rgb(80, 150, 84)
   :rock  => :rgb(120, 124, 138)
 }
 

@@ -12,6 +12,11 @@ test "every map fits the screen, and all of it can be reached" {
   }
 }
 
+test "the herd begins by facing the way out of the pasture" {
+  facings = Chapter.all.map(chapter => chapter.begin(0).herd.cows[0].facing)
+  expect facings == [:east, :east, :east, :north, :west]
+}
+
 // Apollo's walking relies on this.
 test "every map is made of clearings that are joined only by passes with a straight lane" {
   ground = each(Chapter.all).begin(0).land
