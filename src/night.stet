@@ -101,6 +101,11 @@ pub fn Night.has_straggler(self) -> Bool {
 
 // Where the nearest cow is that Apollo can see.
 pub fn Night.sighting(self) -> Cell? {
+  claim if result is some(cell) {
+    (cell.x - @apollo.at.x).abs() + (cell.y - @apollo.at.y).abs() <= 6
+      and any cow in @herd.cows { cow.fate == :loose and cow.at == cell }
+  }
+
   @herd.cows
     .filter(cow => cow.fate == :loose and can_see(@land, @apollo.at, cow.at))
     .map(cow => cow.at)
