@@ -4,11 +4,13 @@
 - **Does time pass by itself?** The brief doesn't say. A terminal can't tell when a key is released,
   so here each key is one beat of the night, and nothing moves between keys.
 - **Can Apollo take cattle out of the cave?** Here he can't. The tracks buy the time to get them in.
+- **Does he forget the herd when he loses sight of it?** Here he runs to where he last saw a cow, and
+  then goes back to reading prints.
 
 ## What must always hold
 1. **Apollo doesn't cheat.** Until he sees a cow, he picks his way only from the prints and from
    where he has searched. Where the herd, Hermes and the cave are makes no difference.
-2. **The trick works.** He never takes a pass whose prints point back at him while he has an
+2. **The trick works.** While he's tracking, he never takes a pass whose prints point back if he has an
    unsearched one that's blank or whose prints lead away.
 3. **Prints tell which way the cow faced.** Rock takes none, and a cell keeps only its newest.
 4. **The count is honest.** No cow is lost or counted twice, and a hidden cow stays hidden.
@@ -16,3 +18,21 @@
 6. **Every night ends,** by dawn at the latest, with a map of the way that Apollo really walked.
 7. **Every night can be won,** and turning the herd at the right places does better than never
    turning it, or than walking it backward all the way.
+
+## Other rules that a player would notice
+- Turning the herd takes no time, and nor does walking into a cliff. Walking into a cow takes a beat.
+- A cow leaves its print as it steps out of a cell. Hermes and Apollo leave none.
+- Cows run when Hermes is within five steps, or three on grass, or when a running cow touches them.
+- A cow goes away from the cave only if Hermes is within two steps, or if it stumbles or is stepping
+  around him. One that's chased that way goes at half speed.
+- A backing cow steps every other beat, and one step in four goes sideways.
+- A call carries twelve steps, and moves only the cows that aren't two steps ahead of Hermes.
+- Apollo scores a pass by its six lit cells: one for each print that leads away, less one for each
+  that points back. A tie goes to the first pass clockwise from north.
+- With no new way left he retraces his steps, and once he has been everywhere he starts again.
+- He sees a cow within six steps, if the rectangle between them has no cliff. He ignores Hermes.
+- He stops for ten beats at a dead end, and for three after catching a cow, and sees nothing then.
+- Dawn comes after 200 beats, and a cow that's still out doesn't count as hidden.
+- On the last map, a wrong turn is each time that he left the shortest road to the cave.
+- Any night can be chosen from the rules page. The best counts last until the program ends.
+- In a terminal smaller than 80 by 24, the game waits and asks for more room.

@@ -1,3 +1,48 @@
 # Hermes and the Backward Herd
 
-A game for the terminal. Drive Apollo's cattle to a cave, and make their tracks lie to him.
+A game for the terminal. You are the infant Hermes, and you have five nights in which to chase
+Apollo's cattle into a cave. Apollo sets out after you at three times your speed, and at each fork he
+follows the hoofprints. A print points the way that the cow faced, so a herd that walks backward
+sends him down the wrong canyon. But backing cows are slow and they stumble, and rock takes no print,
+so choose your forks. Each night ends with a count of the hidden cattle and a map of his journey.
+
+    stet build
+    tmp/main
+
+It needs a UTF-8 terminal of at least 80 by 24. Time passes only when you press a key.
+
+| Key | What it does |
+|-|-|
+| Arrows, or `w` `a` `s` `d` | Walk. Cows run from you, and turn toward the cave unless you're in the way |
+| Space | Turn the herd between a forward trot and a backward walk |
+| `z` | Wait a beat |
+| `c` | Call the cows that you've overtaken, so that they go past you |
+| `r`, `?`, `q` | Restart the night, read the rules or choose a night, quit |
+
+The gold `☼` sign at a fork shows which way Apollo will go if the prints stay as they are.
+
+## What's proved
+- When Apollo sees no cow, his next step depends only on the ground, the prints and his own search so
+  far, wherever the herd, Hermes and the cave are. He sees only real cows, at most six steps away.
+  That cliffs block his sight is only tested.
+- At a fork he picks an unsearched pass whose prints score highest. He never picks one where prints
+  point back and none lead on, while he has an unsearched one with no print pointing back. Which
+  cells make up a pass, how mixed prints are scored, and that he then walks the way he picked, are
+  only tested.
+- A cow's step on sand or grass leaves a print that points the way it faced, in place of the old one,
+  and changes no other print. Rock never has a print. That nothing else changes a print is only
+  tested.
+- No cow appears, vanishes or is counted twice, and a hidden cow stays hidden. That a cow is hidden
+  just when it reaches the cave is only tested.
+- Apollo's recorded journey has every step that he took, with no jumps, and he never steps into a
+  cliff. Drawing it, and counting his wrong turns, are only tested.
+- No night runs past dawn.
+
+## What's only tested
+- On every beat of random and well-played nights, the cows and Hermes stay out of the cliffs and out
+  of each other's cells, and waiting always brings the night to an end.
+- A simple scripted player can hide the whole herd on every night by turning it at the right forks,
+  and loses at least two cows if it keeps to one gait.
+- How cows behave, the screens and the keys.
+- The maps in src/maps have the shape that Apollo's walking relies on, which src/trail.stet describes.
+  That he can reach his goal is also checked at each step as the game runs.
