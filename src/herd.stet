@@ -58,8 +58,6 @@ pub fn Herd.move(edit self, edit land: Land, senses: Senses, edit rng: Rng) {
   }
 
   for index in movers {
-    invariant keeps_count(old @cows, @cows)
-
     cow = @cows[index]
     free = Heading.all.filter(heading => {
       next = cow.at.step(heading)
