@@ -1,4 +1,5 @@
 // A Session runs the view with no terminal.
+import ./drover
 
 fn render(edit session: ui.Session, edit app: App) -> Text {
   session.render((edit provider) => with ui.View = edit provider { show(edit app) }).text()
@@ -79,4 +80,21 @@ test "any keys leave a page on the screen" (choices: List<(u8, u8)>) {
     for _ in 0..=times % 16 { session.send_event(events[choice % events.size]) }
     expect render(edit session, edit app).contains("q quit")
   }
+}
+
+test "the rules page lists the best count of a night that has been finished" {
+  expect not screen_after("?").contains("hid 0")
+  expect screen_after("{"z".repeat(70)}?").contains("The Pastures of Pieria     hid 0")
+}
+
+test "each night can be drawn at every beat of a chase" {
+  set_time_limit(120s)
+  var app = App.new(1), seen_chasing = false
+  app.begin(each(Chapter.all))
+  while app.page() == :night {
+    app.play(drover.next_action(app.night, :everywhere))
+    if page(app).text().contains("Apollo has seen the herd!") { seen_chasing = true }
+  }
+
+  expect seen_chasing and page(app).text().contains("You hid")
 }
