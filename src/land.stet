@@ -33,10 +33,32 @@ pub fn Land.stamp(edit self, cell: Cell, facing: Heading) {
   if @ground_at(cell) is :sand | :grass { @prints[cell] = facing }
 }
 
+pub spec fn is_between(cell: Cell, a: Cell, b: Cell) -> Bool {
+  (a.x <= cell.x <= b.x or b.x <= cell.x <= a.x) and (a.y <= cell.y <= b.y or b.y <= cell.y <= a.y)
+}
+
+pub spec fn has_no_cliff_between(floor: Map<Cell, Ground>, a: Cell, b: Cell) -> Bool {
+  every cell: Cell {
+    if is_between(cell, a, b) { floor.get(cell) is some(:sand | :grass | :rock) }
+  }
+}
+
 // Whether there's no cliff in the rectangle that has these two corners.
 pub fn Land.is_clear_between(self, a: Cell, b: Cell) -> Bool {
+  claim result == has_no_cliff_between(@floor, a, b)
+
   for y in min(a.y, b.y)..=max(a.y, b.y) {
+    invariant every cell: Cell {
+      if is_between(cell, a, b) and cell.y < y { @floor.get(cell) is some(:sand | :grass | :rock) }
+    }
+
     for x in min(a.x, b.x)..=max(a.x, b.x) {
+      invariant every cell: Cell {
+        if is_between(cell, a, b) and cell.y == y and cell.x < x {
+          @floor.get(cell) is some(:sand | :grass | :rock)
+        }
+      }
+
       if not @is_open(Cell { x, y }) { return false }
     }
   }

@@ -6,7 +6,7 @@ import ./chart { Chart }
 import ./grid { Cell, Heading }
 import ./herd { Herd }
 import ./instinct { Senses }
-import ./land { Distances, Land }
+import ./land { Distances, Ground, Land }
 import ./trail
 
 // How many steps Apollo takes in a beat. Hermes and a trotting cow take one.
@@ -99,11 +99,25 @@ pub fn Night.has_straggler(self) -> Bool {
   @herd.loose().any(cow => @to_cave.at(cow.at) > @to_cave.at(@hermes) + 1)
 }
 
+spec fn steps_apart(a: Cell, b: Cell) -> Int { (a.x - b.x).abs() + (a.y - b.y).abs() }
+
+spec fn is_in_plain_sight(floor: Map<Cell, Ground>, from: Cell, to: Cell) -> Bool {
+  steps_apart(to, from) <= 6 and land.has_no_cliff_between(floor, from, to)
+}
+
 // Where the nearest cow is that Apollo can see.
 pub fn Night.sighting(self) -> Cell? {
+  // **He sees only a real cow that's in plain sight.**
   claim if result is some(cell) {
-    (cell.x - @apollo.at.x).abs() + (cell.y - @apollo.at.y).abs() <= 6
+    is_in_plain_sight(@land.floor, @apollo.at, cell)
       and any cow in @herd.cows { cow.fate == :loose and cow.at == cell }
+  }
+
+  // **He overlooks none,** unless he sees another that's at least as near.
+  claim every cow in @herd.cows {
+    if cow.fate == :loose and is_in_plain_sight(@land.floor, @apollo.at, cow.at) {
+      result is some(cell) and steps_apart(cell, @apollo.at) <= steps_apart(cow.at, @apollo.at)
+    }
   }
 
   @herd.cows
@@ -113,6 +127,8 @@ pub fn Night.sighting(self) -> Cell? {
 }
 
 fn can_see(land: Land, from: Cell, to: Cell) -> Bool {
+  claim result == is_in_plain_sight(land.floor, from, to)
+
   from.distance_to(to) <= sight and land.is_clear_between(from, to)
 }
 

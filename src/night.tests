@@ -99,6 +99,39 @@ test "he sees a cow up to six steps away, and not through a cliff" {
   expect chase("H...#c.O\n......").sighting() is none
 }
 
+// Open sand, seven cells each way from Apollo, with one cow and perhaps one cliff.
+const middle = Cell { x: 7, y: 7 }
+
+fn open_field(cow: Cell, cliff: Cell? = none) -> Night {
+  cells = List.filled_by(15 * 15, i => Cell { x: i % 15, y: i / 15 }).filter(cell => cell != cliff)
+  field = Chart {
+    land: Land.new(Map.of(cells, cell => (cell, Ground.sand))),
+    hermes: middle,
+    cows: [cow],
+    cave: [Cell { x: 0, y: 0 }],
+  }
+
+  Night.new(field, Hours { pursuit: 0, dawn: 100 }, 1)
+}
+
+test "in every direction, he runs down a cow at six steps and doesn't notice one at seven" {
+  (ahead, aside) = (each(Heading.all), each(0..6))
+  near = middle.step(ahead, 6 - aside).step(grid.right_of(ahead), aside)
+  expect open_field(near.step(ahead)).sighting() is none
+  var night = open_field(near)
+  expect night.sighting() == near
+  night.move_apollo()
+  expect night.activity == :chasing and night.apollo.at.distance_to(near) == 5
+}
+
+test "a cliff hides a cow only from inside the rectangle between them" {
+  (ahead, forward, aside) = (each(Heading.all), each(-1, 0, 3, 4), each(-1, 1, 2, 3))
+  cow = middle.step(ahead, 3).step(grid.right_of(ahead), 2)
+  cliff = middle.step(ahead, forward).step(grid.right_of(ahead), aside)
+  if cliff == cow { return }
+  expect (open_field(cow, cliff).sighting() is none) == (0 <= forward <= 3 and 0 <= aside <= 2)
+}
+
 test "he reclaims the cows that he reaches, one at a time" {
   var night = chase("H......cc....O")
   night.repeat(:wait, 2)
