@@ -22,9 +22,10 @@ It needs a UTF-8 terminal of at least 80 by 24. Time passes only when you press 
 The gold `☼` sign at a fork shows which way Apollo will go if the prints stay as they are.
 
 ## What's proved
-- When Apollo sees no cow, his next step depends only on the ground, the prints and his own search so
-  far, wherever the herd, Hermes and the cave are. He sees only real cows, at most six steps away.
-  That cliffs block his sight is only tested.
+- In a beat when no cow is in plain sight of Apollo, where he walks and how long he stops depend only
+  on the ground, the prints and his own search so far, wherever the herd, Hermes and the cave are.
+- When he looks, he sees the nearest loose cow that's within six steps and has no cliff in the
+  rectangle between them, in any direction, and nothing else. That he then chases it is only tested.
 - At a fork he picks an unsearched pass whose prints score highest. He never picks one where prints
   point back and none lead on, while he has an unsearched one with no print pointing back. Which
   cells make up a pass, how mixed prints are scored, and that he then walks the way he picked, are

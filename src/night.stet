@@ -1,8 +1,11 @@
 // One night of the theft, which moves on by a beat for each thing that Hermes does. This module
 // knows nothing about the screen.
+part fair_play
+
 import random { Rng }
 import ./apollo { Apollo }
 import ./chart { Chart }
+import ./cow { Cow }
 import ./grid { Cell, Heading }
 import ./herd { Herd }
 import ./instinct { Senses }
@@ -68,6 +71,17 @@ pub fn Night.is_pursued(self) -> Bool { @beat >= @hours.pursuit }
 pub fn Night.play(edit self, action: Action) {
   claim herd.keeps_count(old @herd.cows, @herd.cows)
 
+  // **Apollo doesn't cheat.** In a beat when he sees no cow, he does just what he would do if there
+  // were no herd, no Hermes and no cave.
+  claim if @beat > old @beat and @herd.count(:loose) > 0 and went_unseen(old self, self) {
+    if blind_beat((old self).hunt(), @land, old @beat) returns hunt { identical(@hunt(), hunt) }
+  }
+
+  // He does nothing between beats, or while he's waiting or busy, whatever is in sight.
+  claim if @beat == old @beat or old @beat < old @busy_until {
+    identical(@hunt(), (old self).hunt())
+  }
+
   if @is_over() { return }
   if action == :turn_herd { return @herd.turn() }
   if action is :walk(heading) {
@@ -79,11 +93,7 @@ pub fn Night.play(edit self, action: Action) {
   }
 
   @move_herd(is_calling: action == :call)
-
-  for _ in 0..apollo_pace {
-    if @beat >= @busy_until and not @is_over() { @move_apollo() }
-  }
-
+  @pursue()
   @beat += 1
 }
 
@@ -132,7 +142,44 @@ fn can_see(land: Land, from: Cell, to: Cell) -> Bool {
   from.distance_to(to) <= sight and land.is_clear_between(from, to)
 }
 
+// Apollo's part of a beat.
+fn Night.pursue(edit self) {
+  claim only_reclaims(old @herd.cows, @herd.cows)
+  claim identical(@land, old @land) and @beat == old @beat and @hours == old @hours
+  claim if @beat < @hours.dawn and @herd.count(:loose) > 0 and went_unseen(old self, self) {
+    if blind_beat((old self).hunt(), @land, @beat) returns hunt { identical(@hunt(), hunt) }
+  }
+
+  claim if @beat < old @busy_until { identical(self, old self) }
+
+  spec start = self
+  for stride in 0..apollo_pace {
+    invariant only_reclaims(start.herd.cows, @herd.cows)
+    invariant identical(@land, start.land) and @beat == start.beat and @hours == start.hours
+    invariant @apollo.journey.size >= start.apollo.journey.size
+    invariant if @beat < @hours.dawn and @herd.count(:loose) > 0 and went_unseen(start, self) {
+      if blind_strides(start.hunt(), @land, @beat, stride) returns hunt { identical(@hunt(), hunt) }
+    }
+
+    spec last = self
+    if @beat >= @busy_until and not @is_over() { @move_apollo() }
+    prove if went_unseen(start, self) { went_unseen(start, last) }
+    prove if went_unseen(start, last) { last.sighting() is none }
+    prove if @herd.count(:loose) > 0 { last.herd.count(:loose) > 0 }
+    prove if @beat < @hours.dawn and @herd.count(:loose) > 0 and went_unseen(start, self) {
+      if blind_stride(last.hunt(), @land, @beat) returns hunt { identical(@hunt(), hunt) }
+    }
+  }
+}
+
 fn Night.move_apollo(edit self) {
+  claim only_reclaims(old @herd.cows, @herd.cows)
+  claim @apollo.journey == old @apollo.journey
+    or @apollo.journey == old @apollo.journey + [@apollo.at]
+  claim if @beat >= old @busy_until and (old self).sighting() is none {
+    identical(@hunt(), blind_stride((old self).hunt(), @land, @beat))
+  }
+
   seen = @sighting()
   if seen is some(cow) and cow.distance_to(@apollo.at) <= 1 {
     @herd.give_up(cow)
@@ -146,16 +193,4 @@ fn Night.move_apollo(edit self) {
       @busy_until = @beat + beats_to_rummage
     }
   }
-}
-
-// **Apollo doesn't cheat.** Take two nights with the same land and prints, where he has searched
-// the same places and sees no cow. He makes the same move in both, wherever all else is.
-pub fn moves_alike(take one: Night, take other: Night) -> ProofOnly<Bool> {
-  proved require identical(one.land, other.land) and identical(one.apollo, other.apollo)
-  proved require one.sighting() is none and other.sighting() is none
-  claim result
-
-  one.move_apollo()
-  other.move_apollo()
-  proof_only(identical(one.apollo, other.apollo))
 }

@@ -165,6 +165,16 @@ test "he spends ten beats at a dead end" {
   expect night.apollo.at == Cell { x: 4, y: 2 }
 }
 
+test "his stop at a dead end is as long when a cow that he can't see has been hidden" {
+  var night =
+    chase("H........#.c.cO\n.#########.####\n.#########.####\n.#########.####\n...........####")
+  night.hermes = Cell { x: 12, y: 2 }
+  night.repeat(:wait, 11)
+  expect night.herd.count(:hidden) == 1 and night.apollo.journey.size == 6
+  night.play(:wait)
+  expect night.apollo.at == Cell { x: 4, y: 2 }
+}
+
 test "turning the herd takes no time" {
   var night = night_on("Hc....O")
   night.play(:turn_herd)

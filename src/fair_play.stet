@@ -1,0 +1,51 @@
+// What Apollo does while he sees no cow, for the claims to compare with. The game never runs this,
+// and it's never given the herd, Hermes or the cave.
+part of night
+
+// All that Apollo remembers.
+data Hunt { apollo: Apollo, activity: Activity, busy_until: Size }
+
+fn Night.hunt(self) -> Hunt {
+  Hunt { apollo: @apollo, activity: @activity, busy_until: @busy_until }
+}
+
+fn blind_stride(take hunt: Hunt, land: Land, beat: Size) -> Hunt {
+  if beat < hunt.busy_until { return hunt }
+  hunt.apollo.step(land, none)
+  if trail.is_dead_end(land, hunt.apollo.at) {
+    Hunt { ..hunt, activity: :rummaging, busy_until: beat + 10 }
+  } else {
+    Hunt { ..hunt, activity: :tracking }
+  }
+}
+
+// His first `count` strides in a beat, of which there are three in all.
+fn blind_strides(take hunt: Hunt, land: Land, beat: Size, count: Int) -> Hunt {
+  if count >= 1 { hunt = blind_stride(hunt, land, beat) }
+  if count >= 2 { hunt = blind_stride(hunt, land, beat) }
+  if count >= 3 { hunt = blind_stride(hunt, land, beat) }
+  hunt
+}
+
+fn blind_beat(take hunt: Hunt, land: Land, beat: Size) -> Hunt {
+  blind_strides(hunt, land, beat, 3)
+}
+
+// Whether no cow that was in the open could be seen from any cell that he stood in meanwhile.
+spec fn went_unseen(before: Night, after: Night) -> Bool {
+  before.herd.cows.size == after.herd.cows.size and every i in 0..after.herd.cows.size {
+    if before.herd.cows[i].fate == :loose and after.herd.cows[i].fate != :hidden {
+      every k in 0..after.apollo.journey.size {
+        k < before.apollo.journey.size - 1
+          or not is_in_plain_sight(after.land.floor, after.apollo.journey[k], after.herd.cows[i].at)
+      }
+    }
+  }
+}
+
+spec fn only_reclaims(before: [Cow], after: [Cow]) -> Bool {
+  after.size == before.size and every i in 0..before.size {
+    after[i] == before[i]
+      or (before[i].fate == :loose and after[i] == Cow { ..before[i], fate: :reclaimed })
+  }
+}
