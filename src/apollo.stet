@@ -52,6 +52,10 @@ pub fn Apollo.choose(self, land: Land, clearing: Cell) -> Heading? {
     .max_by(heading => trail.reading(land, clearing, heading))
 }
 
+// Whether he has stopped in the center of a clearing to pick his way, and isn't just running across
+// it to where he saw a cow.
+pub fn Apollo.is_choosing(self) -> Bool { @at == @goal and @at == trail.clearing_of(@at) }
+
 // Takes one step. `seen` is a cow that's in plain sight.
 pub fn Apollo.step(edit self, land: Land, seen: Cell?) {
   claim @journey == old @journey + [@at]

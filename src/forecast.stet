@@ -11,8 +11,8 @@ pub fn choices(take scout: Apollo, land: Land) -> Map<Cell, Heading> {
   var found = Map<Cell, Heading>()
   while not scout.has_run_out(land) {
     at = scout.at
-    has_choice = at == trail.clearing_of(at)
-      and Heading.all.count(heading => scout.is_new_way(land, at, heading)) > 1
+    has_choice =
+      scout.is_choosing() and Heading.all.count(heading => scout.is_new_way(land, at, heading)) > 1
     if has_choice and not found.has(at) and scout.choose(land, at) is some(heading) {
       found[at] = heading
     }
