@@ -18,6 +18,72 @@ test "an arrow or a letter moves Hermes" {
   expect not screen_after(each("d", "\x1b[C")).contains("░░}H")
 }
 
+// The column and row of the screen at which this text first appears.
+fn place_of(screen: Str, text: Str) -> (Int, Int) {
+  row = screen.lines().find_where(line => line.contains(text)) else panic("{text} isn't shown")
+  (screen.lines()[row].cut_text(text).0.char_count(), row)
+}
+
+test "each arrow and each of w, a, s and d walks Hermes its own way on the screen" {
+  (letter, arrow, right, down) = each(
+    ("w", "\x1b[A", 0, -1),
+    ("d", "\x1b[C", 2, 0),
+    ("s", "\x1b[B", 0, 1),
+    ("a", "\x1b[D", -2, 0),
+  )
+
+  // After one step east, there's room on every side of him.
+  (column, row) = place_of(screen_after("d"), "}H")
+  screen = screen_after("d{each(letter, arrow)}")
+  expect place_of(screen, "}H") == (column + right, row + down)
+  expect screen.contains("Apollo sets out in 38.")
+}
+
+test "z waits, c calls and space turns the herd, and no other key plays" {
+  var app = App.new(1), session = ui.Session.new((80, 24))
+  _ = render(edit session, edit app)
+
+  // Hermes overtakes the backing herd, so that a call and a wait differ.
+  session.send_keys("\r {"d".repeat(16)}")
+  _ = render(edit session, edit app)
+  expect app.night.has_straggler()
+
+  (key, action) = each(
+    ("z", some(Action.wait)),
+    ("c", some(Action.call)),
+    (" ", some(Action.turn_herd)),
+    ("x1\r\t", none),
+  )
+  var expected = copy app.night
+  if action is some(meant) { expected.play(meant) }
+  session.send_keys(key)
+  _ = render(edit session, edit app)
+  expect app.night.herd == expected.herd and app.night.beat == expected.beat
+  expect app.night.hermes == expected.hermes and app.page() == :night
+}
+
+test "q quits from every page" {
+  var app = App.new(1), session = ui.Session.new(each((80, 24), (20, 5)))
+  _ = render(edit session, edit app)
+  session.send_keys(each("", "\r", "\r{"z".repeat(70)}"))
+  _ = render(edit session, edit app)
+  expect not session.has_quit()
+  session.send_keys("q")
+  _ = render(edit session, edit app)
+  expect session.has_quit()
+}
+
+test "r begins the chosen night again, even from its ending, and escape closes the rules" {
+  expect screen_after("?3dd r") == screen_after("?3")
+  expect screen_after("?3{"z".repeat(70)}").contains("You hid")
+  expect screen_after("?3{"z".repeat(70)}r") == screen_after("?3")
+
+  var app = App.new(1), session = ui.Session.new((80, 24))
+  _ = render(edit session, edit app)
+  session.send_event(:key(:escape, :plain))
+  expect render(edit session, edit app) == screen_after("")
+}
+
 test "a cow shows which way it faces, and leaves arrows behind it" {
   expect screen_after("dd").contains("→ → Ω►")
   expect screen_after("dd ").contains("→ → ◄Ω")
