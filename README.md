@@ -26,10 +26,11 @@ The gold `☼` sign at a fork shows which way Apollo will go if the prints stay 
   on the ground, the prints and his own search so far, wherever the herd, Hermes and the cave are.
 - When he looks, he sees the nearest loose cow that's within six steps and has no cliff in the
   rectangle between them, in any direction, and nothing else. That he then chases it is only tested.
-- At a fork he picks an unsearched pass whose prints score highest. He never picks one where prints
-  point back and none lead on, while he has an unsearched one with no print pointing back. Which
-  cells make up a pass, how mixed prints are scored, and that he then walks the way he picked, are
-  only tested.
+- At a fork he picks an unsearched pass whose six cells score highest, with one for each print that
+  leads on and less one for each that points back. He steps that way, and keeps on for the next
+  clearing unless he sees a cow. He never picks a pass where prints point back and none lead on, while
+  he has an unsearched one with no print pointing back. Finding the passes, remembering which he has
+  searched, breaking a tie and retracing his steps are only tested.
 - A cow's step on sand or grass leaves a print that points the way it faced, in place of the old one,
   and changes no other print. Rock never has a print. That nothing else changes a print is only
   tested.

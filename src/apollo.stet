@@ -61,6 +61,18 @@ pub fn Apollo.step(edit self, land: Land, seen: Cell?) {
   claim @journey == old @journey + [@at]
   claim land.is_open(@at)
 
+  // **He goes the way that he picks,** and makes for the next clearing on that side.
+  claim if seen is none
+      and (old self).is_choosing()
+      and (old self).choose(land, old @at) is some(way) {
+    @at == (old @at).step(way) and @goal == (old @at).step(way, 5)
+  }
+
+  // He keeps his goal until he reaches it or sees a cow, and every step takes him nearer to it.
+  claim if seen is none and old @at != old @goal { @goal == old @goal }
+  claim if seen is some(cow) { @goal == cow }
+  claim @at.distance_to(@goal) < (old @at).distance_to(@goal)
+
   if seen is some(cow) { @goal = cow } else if @at == @goal { @pick_goal(land) }
 
   // He never needs to go around anything: his goal is in sight, or it's along a straight lane.
