@@ -38,6 +38,8 @@ The gold `☼` sign at a fork shows which way Apollo will go if the prints stay 
   just when it reaches the cave is only tested.
 - Apollo's recorded journey has every step that he took, with no jumps, and he never steps into a
   cliff. Drawing it, and counting his wrong turns, are only tested.
+- Hermes and the cows never stand in a cliff, and no two of them share a cell while the cows are loose.
+  That they start out so is checked as each map is read.
 - No night runs past dawn.
 
 ## What's only tested

@@ -3,10 +3,25 @@ import random { Rng }
 import ./cow { Cow, Fate, Gait }
 import ./grid { Cell, Heading, opposite }
 import ./instinct { Senses }
-import ./land { Land }
+import ./land { Ground, Land }
 
 // A cow keeps its place in the list all night, whatever its fate.
 pub type Herd { pub readonly cows: List<Cow>, pub readonly gait: Gait = :trot }
+  // **No two cows stand in one place.**
+  claim every i in 0..@cows.size {
+    every j in 0..@cows.size {
+      if i != j and @cows[i].fate == :loose and @cows[j].fate == :loose {
+        @cows[i].at != @cows[j].at
+      }
+    }
+  }
+
+// Whether every cow is clear of the cliffs, and no loose one is in Hermes's cell.
+pub spec fn has_room(cows: [Cow], floor: Map<Cell, Ground>, hermes: Cell) -> Bool {
+  every cow in cows {
+    floor.get(cow.at) is some(:sand | :grass | :rock) and (cow.fate != :loose or cow.at != hermes)
+  }
+}
 
 // **The count is honest.** No cow appears or vanishes, and one that's hidden or reclaimed stays so.
 pub spec fn keeps_count(before: [Cow], after: [Cow]) -> Bool {
@@ -20,6 +35,10 @@ pub proof fn counts_add_up(herd: Herd) {
 }
 
 pub fn Herd.new(cells: [Cell], facing: Heading) -> Herd {
+  proved require every i in 0..cells.size {
+    every j in 0..i { cells[i] != cells[j] }
+  }
+
   Herd { cows: cells.map(at => Cow { at, facing }) }
 }
 
@@ -51,6 +70,10 @@ pub fn Herd.give_up(edit self, cell: Cell) {
 // Moves the herd for one beat.
 pub fn Herd.move(edit self, edit land: Land, senses: Senses, edit rng: Rng) {
   claim keeps_count(old @cows, @cows)
+  claim identical(land.floor, old land.floor)
+  claim if has_room(old @cows, land.floor, senses.hermes) {
+    has_room(@cows, land.floor, senses.hermes)
+  }
 
   movers = @movers(land, senses)
   for edit cow in @cows {

@@ -1,4 +1,5 @@
-// Where a cow wants to go. The feel of the herding is all here, and none of the game's promises.
+// Where a cow wants to go. The feel of the herding is all here, and it promises only to pick a way
+// that's free.
 import random { Rng }
 import ./cow { Cow, Gait }
 import ./grid { Cell, Heading, opposite, right_of }
@@ -45,6 +46,8 @@ pub fn Senses.answers_call(self, at: Cell) -> Bool {
 
 // Picks one of the `free` headings for a cow that's on the move, or none if it would rather stand.
 pub fn choose(cow: Cow, gait: Gait, free: [Heading], senses: Senses, edit rng: Rng) -> Heading? {
+  claim if result is some(heading) { free.has(heading) }
+
   wanted = try if senses.is_calling {
     catch_up(cow, gait, free, senses)
   } else {

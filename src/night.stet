@@ -48,6 +48,10 @@ pub type Night {
   // **No night runs past its dawn.**
   claim @beat <= @hours.dawn
 
+  // **Nobody stands in a cliff,** and Hermes never shares a cell with a loose cow.
+  claim @land.floor.get(@hermes) is some(:sand | :grass | :rock)
+  claim herd.has_room(@herd.cows, @land.floor, @hermes)
+
 // The seed decides only how backing cows stumble.
 pub fn Night.new(chart: Chart, hours: Hours, seed: u64) -> Night {
   pasture = trail.clearing_of(chart.hermes)
