@@ -25,22 +25,24 @@ The gold `☼` sign at a fork shows which way Apollo will go if the prints stay 
 - In a beat when no cow is in plain sight of Apollo, where he walks and how long he stops depend only
   on the ground, the prints and his own search so far, wherever the herd, Hermes and the cave are.
 - When he looks, he sees the nearest loose cow that's within six steps and has no cliff in the
-  rectangle between them, in any direction, and nothing else. That he then chases it is only tested.
+  rectangle between them, in any direction, and nothing else. He then steps nearer to it, or takes it
+  back if it's beside him.
 - At a fork he picks an unsearched pass whose six cells score highest, with one for each print that
   leads on and less one for each that points back. He steps that way, and keeps on for the next
   clearing unless he sees a cow. He never picks a pass where prints point back and none lead on, while
   he has an unsearched one with no print pointing back. Finding the passes, remembering which he has
   searched, breaking a tie and retracing his steps are only tested.
-- A cow's step on sand or grass leaves a print that points the way it faced, in place of the old one,
-  and changes no other print. Rock never has a print. That nothing else changes a print is only
-  tested.
-- No cow appears, vanishes or is counted twice, and a hidden cow stays hidden. That a cow is hidden
-  just when it reaches the cave is only tested.
+- In a beat, a cow takes at most one step, facing ahead at a trot and behind when it's backing. If it
+  leaves sand or grass, its print there points the way it faced, in place of the old one. Nothing else
+  changes a print, and rock never has one.
+- No cow appears, vanishes or is counted twice. A cow is hidden just when it's in the cave, and it
+  stays so. Apollo takes back only a cow that's beside him.
 - Apollo's recorded journey has every step that he took, with no jumps, and he never steps into a
   cliff. Drawing it, and counting his wrong turns, are only tested.
 - Hermes and the cows never stand in a cliff, and no two of them share a cell while the cows are loose.
   That they start out so is checked as each map is read.
-- No night runs past dawn.
+- No night runs past dawn. Until it's over, each action takes one beat, but for turning the herd or
+  walking into a cliff, which take none.
 
 ## What's only tested
 - On every beat of random and well-played nights, the cows and Hermes stay out of the cliffs and out

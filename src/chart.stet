@@ -7,7 +7,10 @@ import ./land { Ground, Land }
 
 pub data Chart { land: Land, hermes: Cell, cows: List<Cell>, cave: List<Cell> }
   where land.is_open(hermes) and every i in 0..cows.size {
-    land.is_open(cows[i]) and cows[i] != hermes and every j in 0..i { cows[i] != cows[j] }
+    land.is_open(cows[i])
+      and cows[i] != hermes
+      and not cave.has(cows[i])
+      and every j in 0..i { cows[i] != cows[j] }
   }
 
 table ground_of(mark: u8) -> Ground? {

@@ -49,3 +49,11 @@ spec fn only_reclaims(before: [Cow], after: [Cow]) -> Bool {
       or (before[i].fate == :loose and after[i] == Cow { ..before[i], fate: :reclaimed })
   }
 }
+
+spec fn are_taken_beside(before: [Cow], after: [Cow], apollo: Cell) -> Bool {
+  after.size == before.size and every i in 0..before.size {
+    if before[i].fate == :loose and after[i].fate == :reclaimed {
+      steps_apart(after[i].at, apollo) <= 1
+    }
+  }
+}

@@ -3,7 +3,7 @@ import random { Rng }
 import ./cow { Cow, Fate, Gait }
 import ./grid { Cell, Heading, opposite }
 import ./instinct { Senses }
-import ./land { Ground, Land }
+import ./land { Distances, Ground, Land }
 
 // A cow keeps its place in the list all night, whatever its fate.
 pub type Herd { pub readonly cows: List<Cow>, pub readonly gait: Gait = :trot }
@@ -27,6 +27,47 @@ pub spec fn has_room(cows: [Cow], floor: Map<Cell, Ground>, hermes: Cell) -> Boo
 pub spec fn keeps_count(before: [Cow], after: [Cow]) -> Bool {
   after.size == before.size
     and every i in 0..before.size { before[i].fate == :loose or after[i].fate == before[i].fate }
+}
+
+// Whether each cow stayed put, or was loose and took one step, facing the way that its gait says.
+pub spec fn step_at_most_once(before: [Cow], after: [Cow], gait: Gait) -> Bool {
+  after.size == before.size and every i in 0..before.size {
+    after[i].at == before[i].at or has_stepped(before[i], after[i], gait)
+  }
+}
+
+spec fn has_stepped(before: Cow, after: Cow, gait: Gait) -> Bool {
+  sign = if gait == :trot { 1 } else { -1 }
+  before.fate == :loose
+    and after.at.x == before.at.x + sign * after.facing.dx
+    and after.at.y == before.at.y + sign * after.facing.dy
+}
+
+// **Prints tell which way the cow faced.** Each cow that left sand or grass has its print there,
+// and no other cell's print has changed.
+pub spec fn leave_true_prints(before: [Cow], after: [Cow], was: Land, now: Land) -> Bool {
+  after.size == before.size
+    and (every i in 0..before.size {
+      if after[i].at != before[i].at and was.floor.get(before[i].at) is some(:sand | :grass) {
+        now.prints.get(before[i].at) == some(after[i].facing)
+      }
+    })
+    and every cell: Cell {
+      now.prints.get(cell) == was.prints.get(cell)
+        or any i in 0..before.size { before[i].at == cell and after[i].at != cell }
+    }
+}
+
+// Whether the only fates that changed are of the cows that stepped into the cave, and are hidden.
+spec fn hides_on_arrival(before: [Cow], after: [Cow], to_cave: Distances) -> Bool {
+  after.size == before.size and every i in 0..before.size {
+    after[i].fate
+      == if after[i].at != before[i].at and to_cave.is_zero_at(after[i].at) {
+        :hidden
+      } else {
+        before[i].fate
+      }
+  }
 }
 
 // Every cow is counted under exactly one fate.
@@ -61,6 +102,7 @@ pub fn Herd.turn(edit self) {
 // Apollo takes back the loose cow in this cell.
 pub fn Herd.give_up(edit self, cell: Cell) {
   claim keeps_count(old @cows, @cows)
+  claim every i in 0..@cows.size { @cows[i].at == cell or @cows[i] == (old @cows)[i] }
 
   for edit cow in @cows {
     if cow.fate == :loose and cow.at == cell { cow.fate = :reclaimed }
@@ -75,12 +117,26 @@ pub fn Herd.move(edit self, edit land: Land, senses: Senses, edit rng: Rng) {
     has_room(@cows, land.floor, senses.hermes)
   }
 
+  claim hides_on_arrival(old @cows, @cows, senses.to_cave)
+  claim @gait == old @gait and step_at_most_once(old @cows, @cows, @gait)
+  claim leave_true_prints(old @cows, @cows, old land, land)
+
   movers = @movers(land, senses)
   for edit cow in @cows {
     if cow.rest > 0 { cow.rest -= 1 }
   }
 
-  for index in movers {
+  for turn, index in movers {
+    invariant @cows.size == (old @cows).size and @gait == old @gait
+    invariant every later in turn..movers.size {
+      @cows[movers[later]].at == (old @cows)[movers[later]].at
+        and @cows[movers[later]].fate == :loose
+    }
+
+    invariant hides_on_arrival(old @cows, @cows, senses.to_cave)
+    invariant step_at_most_once(old @cows, @cows, @gait)
+    invariant leave_true_prints(old @cows, @cows, old land, land)
+
     cow = @cows[index]
     free = Heading.all.filter(heading => {
       next = cow.at.step(heading)
@@ -104,6 +160,7 @@ pub fn Herd.move(edit self, edit land: Land, senses: Senses, edit rng: Rng) {
 // A cow that takes fright also stirs the cows that it touches.
 fn Herd.movers(self, land: Land, senses: Senses) -> List<Size> {
   claim every index in result { index < @cows.size and @cows[index].fate == :loose }
+  claim result.all_distinct(index => index)
 
   nearest_first = List
     .filled_by(@cows.size, index => Size(index))
@@ -111,7 +168,11 @@ fn Herd.movers(self, land: Land, senses: Senses) -> List<Size> {
     .sorted_by(index => senses.to_hermes.at(@cows[index].at))
 
   var stirred = List<Size>()
-  for index in nearest_first {
+  prove nearest_first.all_distinct(index => index)
+  for rank, index in nearest_first {
+    invariant stirred.all_distinct(each => each)
+    invariant every other in stirred { nearest_first[..rank].has(other) }
+
     at = @cows[index].at
     is_stirred = if senses.is_calling {
       senses.answers_call(at)

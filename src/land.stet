@@ -73,11 +73,21 @@ pub fn Distances.at(self, cell: Cell) -> Int {
   @steps.get(cell) else panic("a map's open cells are all joined")
 }
 
+pub spec fn Distances.is_zero_at(self, cell: Cell) -> Bool { @steps.get(cell) == some(0) }
+
 pub fn Land.distances_from(self, starts: [Cell]) -> Distances {
+  claim every cell: Cell { result.is_zero_at(cell) == starts.has(cell) }
+
   var steps = Map.of(starts, start => (start, 0)), frontier = Deque<(Cell, Int)>()
   for start in starts { frontier.push_back((start, 0)) }
   while frontier.pop_front() is some((cell, distance)) {
+    invariant every entry in frontier { entry.1 >= 0 }
+    invariant every place: Cell { (steps.get(place) == some(0)) == starts.has(place) }
+
     for heading in Heading.all {
+      invariant every entry in frontier { entry.1 >= 0 }
+      invariant every place: Cell { (steps.get(place) == some(0)) == starts.has(place) }
+
       next = cell.step(heading)
       if not @is_open(next) or steps.has(next) { continue }
       steps[next] = distance + 1

@@ -48,6 +48,10 @@ pub type Night {
   // **No night runs past its dawn.**
   claim @beat <= @hours.dawn
 
+  // **A cow is hidden just when it's in the cave.**
+  claim every cow in @herd.cows { (cow.fate == :hidden) == @cave.has(cow.at) }
+  claim every cell: Cell { @to_cave.is_zero_at(cell) == @cave.has(cell) }
+
   // **Nobody stands in a cliff,** and Hermes never shares a cell with a loose cow.
   claim @land.floor.get(@hermes) is some(:sand | :grass | :rock)
   claim herd.has_room(@herd.cows, @land.floor, @hermes)
@@ -75,6 +79,17 @@ pub fn Night.is_pursued(self) -> Bool { @beat >= @hours.pursuit }
 pub fn Night.play(edit self, action: Action) {
   claim herd.keeps_count(old @herd.cows, @herd.cows)
 
+  // Apollo takes back only a cow that's beside him.
+  claim are_taken_beside(old @herd.cows, @herd.cows, @apollo.at)
+
+  // **Time passes,** a beat for each action, but for a turn of the herd or a step into a cliff.
+  claim @hours == old @hours
+  claim @beat == old @beat + if takes_time(old self, action) { 1 } else { 0 }
+
+  claim herd.step_at_most_once(old @herd.cows, @herd.cows, @herd.gait)
+  claim herd.leave_true_prints(old @herd.cows, @herd.cows, old @land, @land)
+  claim identical(@land.floor, old @land.floor)
+
   // **Apollo doesn't cheat.** In a beat when he sees no cow, he does just what he would do if there
   // were no herd, no Hermes and no cave.
   claim if @beat > old @beat and @herd.count(:loose) > 0 and went_unseen(old self, self) {
@@ -99,6 +114,19 @@ pub fn Night.play(edit self, action: Action) {
   @move_herd(is_calling: action == :call)
   @pursue()
   @beat += 1
+}
+
+spec fn takes_time(night: Night, action: Action) -> Bool {
+  night.beat < night.hours.dawn
+    and (any cow in night.herd.cows { cow.fate == :loose })
+    and match action {
+      :walk(heading) => night.land.floor.get(Cell {
+        x: night.hermes.x + heading.dx,
+        y: night.hermes.y + heading.dy,
+      }) is some(:sand | :grass | :rock)
+      :wait | :call => true
+      :turn_herd => false
+    }
 }
 
 fn Night.move_herd(edit self, is_calling: Bool) {
@@ -148,6 +176,7 @@ fn can_see(land: Land, from: Cell, to: Cell) -> Bool {
 
 // Apollo's part of a beat.
 fn Night.pursue(edit self) {
+  claim are_taken_beside(old @herd.cows, @herd.cows, @apollo.at)
   claim only_reclaims(old @herd.cows, @herd.cows)
   claim identical(@land, old @land) and @beat == old @beat and @hours == old @hours
   claim if @beat < @hours.dawn and @herd.count(:loose) > 0 and went_unseen(old self, self) {
@@ -158,6 +187,8 @@ fn Night.pursue(edit self) {
 
   spec start = self
   for stride in 0..apollo_pace {
+    invariant are_taken_beside(start.herd.cows, @herd.cows, @apollo.at)
+    invariant @beat < @busy_until or @herd.cows == start.herd.cows
     invariant only_reclaims(start.herd.cows, @herd.cows)
     invariant identical(@land, start.land) and @beat == start.beat and @hours == start.hours
     invariant @apollo.journey.size >= start.apollo.journey.size
@@ -177,6 +208,18 @@ fn Night.pursue(edit self) {
 }
 
 fn Night.move_apollo(edit self) {
+  claim are_taken_beside(old @herd.cows, @herd.cows, @apollo.at)
+  claim @beat < @busy_until or @herd.cows == old @herd.cows
+
+  // **He goes for the cow that he sees,** and takes it back if it's beside him.
+  claim if (old self).sighting() is some(cow) {
+    if steps_apart(cow, old @apollo.at) <= 1 {
+      not @herd.has_cow_at(cow)
+    } else {
+      steps_apart(cow, @apollo.at) < steps_apart(cow, old @apollo.at)
+    }
+  }
+
   claim only_reclaims(old @herd.cows, @herd.cows)
   claim @apollo.journey == old @apollo.journey
     or @apollo.journey == old @apollo.journey + [@apollo.at]
