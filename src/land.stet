@@ -85,7 +85,6 @@ pub fn Land.distances_from(self, starts: [Cell]) -> Distances {
     invariant every place: Cell { (steps.get(place) == some(0)) == starts.has(place) }
 
     for heading in Heading.all {
-      invariant every entry in frontier { entry.1 >= 0 }
       invariant every place: Cell { (steps.get(place) == some(0)) == starts.has(place) }
 
       next = cell.step(heading)

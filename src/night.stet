@@ -1,6 +1,6 @@
 // One night of the theft, which moves on by a beat for each thing that Hermes does. This module
 // knows nothing about the screen.
-part fair_play
+part night_spec
 
 import random { Rng }
 import ./apollo { Apollo }
@@ -86,6 +86,7 @@ pub fn Night.play(edit self, action: Action) {
   claim @hours == old @hours
   claim @beat == old @beat + if takes_time(old self, action) { 1 } else { 0 }
 
+  // Only a cow's step changes a print, and nothing changes the ground.
   claim herd.step_at_most_once(old @herd.cows, @herd.cows, @herd.gait)
   claim herd.leave_true_prints(old @herd.cows, @herd.cows, old @land, @land)
   claim identical(@land.floor, old @land.floor)
@@ -116,19 +117,6 @@ pub fn Night.play(edit self, action: Action) {
   @beat += 1
 }
 
-spec fn takes_time(night: Night, action: Action) -> Bool {
-  night.beat < night.hours.dawn
-    and (any cow in night.herd.cows { cow.fate == :loose })
-    and match action {
-      :walk(heading) => night.land.floor.get(Cell {
-        x: night.hermes.x + heading.dx,
-        y: night.hermes.y + heading.dy,
-      }) is some(:sand | :grass | :rock)
-      :wait | :call => true
-      :turn_herd => false
-    }
-}
-
 fn Night.move_herd(edit self, is_calling: Bool) {
   to_hermes = @land.distances_from([@hermes])
   apollo = if @is_pursued() { some(@apollo.at) } else { none }
@@ -139,12 +127,6 @@ fn Night.move_herd(edit self, is_calling: Bool) {
 // Whether Hermes has left a cow behind him, where chasing the others won't move it.
 pub fn Night.has_straggler(self) -> Bool {
   @herd.loose().any(cow => @to_cave.at(cow.at) > @to_cave.at(@hermes) + 1)
-}
-
-spec fn steps_apart(a: Cell, b: Cell) -> Int { (a.x - b.x).abs() + (a.y - b.y).abs() }
-
-spec fn is_in_plain_sight(floor: Map<Cell, Ground>, from: Cell, to: Cell) -> Bool {
-  steps_apart(to, from) <= 6 and land.has_no_cliff_between(floor, from, to)
 }
 
 // Where the nearest cow is that Apollo can see.
@@ -187,11 +169,8 @@ fn Night.pursue(edit self) {
 
   spec start = self
   for stride in 0..apollo_pace {
-    invariant are_taken_beside(start.herd.cows, @herd.cows, @apollo.at)
     invariant @beat < @busy_until or @herd.cows == start.herd.cows
     invariant only_reclaims(start.herd.cows, @herd.cows)
-    invariant identical(@land, start.land) and @beat == start.beat and @hours == start.hours
-    invariant @apollo.journey.size >= start.apollo.journey.size
     invariant if @beat < @hours.dawn and @herd.count(:loose) > 0 and went_unseen(start, self) {
       if blind_strides(start.hunt(), @land, @beat, stride) returns hunt { identical(@hunt(), hunt) }
     }
@@ -200,10 +179,6 @@ fn Night.pursue(edit self) {
     if @beat >= @busy_until and not @is_over() { @move_apollo() }
     prove if went_unseen(start, self) { went_unseen(start, last) }
     prove if went_unseen(start, last) { last.sighting() is none }
-    prove if @herd.count(:loose) > 0 { last.herd.count(:loose) > 0 }
-    prove if @beat < @hours.dawn and @herd.count(:loose) > 0 and went_unseen(start, self) {
-      if blind_stride(last.hunt(), @land, @beat) returns hunt { identical(@hunt(), hunt) }
-    }
   }
 }
 

@@ -1,6 +1,25 @@
-// What Apollo does while he sees no cow, for the claims to compare with. The game never runs this,
-// and it's never given the herd, Hermes or the cave.
+// The terms that the claims in night.stet use. The game never runs any of this, and its numbers are
+// written out again on purpose, so that a slip in the game's own shows.
 part of night
+
+spec fn takes_time(night: Night, action: Action) -> Bool {
+  night.beat < night.hours.dawn
+    and (any cow in night.herd.cows { cow.fate == :loose })
+    and match action {
+      :walk(heading) => night.land.floor.get(Cell {
+        x: night.hermes.x + heading.dx,
+        y: night.hermes.y + heading.dy,
+      }) is some(:sand | :grass | :rock)
+      :wait | :call => true
+      :turn_herd => false
+    }
+}
+
+spec fn steps_apart(a: Cell, b: Cell) -> Int { (a.x - b.x).abs() + (a.y - b.y).abs() }
+
+spec fn is_in_plain_sight(floor: Map<Cell, Ground>, from: Cell, to: Cell) -> Bool {
+  steps_apart(to, from) <= 6 and land.has_no_cliff_between(floor, from, to)
+}
 
 // All that Apollo remembers.
 data Hunt { apollo: Apollo, activity: Activity, busy_until: Size }
@@ -9,6 +28,7 @@ fn Night.hunt(self) -> Hunt {
   Hunt { apollo: @apollo, activity: @activity, busy_until: @busy_until }
 }
 
+// What he does while he sees no cow. This is never given the herd, Hermes or the cave.
 fn blind_stride(take hunt: Hunt, land: Land, beat: Size) -> Hunt {
   if beat < hunt.busy_until { return hunt }
   hunt.apollo.step(land, none)
@@ -43,6 +63,7 @@ spec fn went_unseen(before: Night, after: Night) -> Bool {
   }
 }
 
+// Whether the only change to the cows is that some loose ones were taken back.
 spec fn only_reclaims(before: [Cow], after: [Cow]) -> Bool {
   after.size == before.size and every i in 0..before.size {
     after[i] == before[i]
