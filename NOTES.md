@@ -1,6 +1,15 @@
 # Notes
 
 ## Open questions about the spec
+- **Rule 7 is still false against near-perfect play. Should the game change to stop that?** A trotting
+  cow that's chased the wrong way through a pass leaves prints that point back, and Apollo believes
+  them, as the brief says he must. So these keys hide the whole herd and never turn it:
+  - Night 1: `dddddddzsdzddssdadwccdsasaassaasssdddddddddddddwwwwwdwwddwddddddzsddsdsssddsw`
+  - Night 4: `wwwwdwwzdddddddccsaccddddddddddddddzddddssssddddddddwwdwwwwwwwaaawwwadwdw`
+
+  A head start short enough to stop them leaves no time to play the first fork. It would take narrower
+  passes, or cows that can't be chased away from the cave, so the game is left as it is. A search that
+  knows each stumble in advance can also, with lucky stumbles, win nights 1 and 5 backward all the way.
 - **Does time pass by itself?** The brief doesn't say. A terminal can't tell when a key is released,
   so here each key is one beat of the night, and nothing moves between keys.
 - **Can Apollo take cattle out of the cave?** Here he can't. The tracks buy the time to get them in.
@@ -29,6 +38,8 @@
 - A call carries twelve steps, and moves only the cows that aren't two steps ahead of Hermes.
 - Apollo scores a pass by its six lit cells: one for each print that leads away, less one for each
   that points back. A tie goes to the first pass clockwise from north.
+- A fork has a sign only while he has more than one new way to choose from there, and not if he'll run
+  across it toward a cow.
 - With no new way left he retraces his steps, and once he has been everywhere he starts again.
 - He sees a cow within six steps, if the rectangle between them has no cliff. He ignores Hermes.
 - He stops for ten beats at a dead end, and for three after catching a cow, and sees nothing then.

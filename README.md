@@ -47,8 +47,11 @@ The gold `☼` sign at a fork shows which way Apollo will go if the prints stay 
 ## What's only tested
 - On every beat of random and well-played nights, the cows and Hermes stay out of the cliffs and out
   of each other's cells, and waiting always brings the night to an end.
-- A simple scripted player can hide the whole herd on every night by turning it at the right forks,
-  and loses at least two cows if it keeps to one gait.
+- A simple scripted player, one or two steps behind the last cow, can hide the whole herd on every
+  night by turning it at the right forks, and loses at least two cows if it keeps to one gait. A
+  player that looks ahead for the quickest drive can't hide a whole herd with one gait either, and no
+  herd is fast enough to beat Apollo to the cave if he keeps to the road. This doesn't mean that only
+  turning can win: NOTES.md has keys that win two nights by chasing a cow back through a pass.
 - How cows behave, the screens and the keys.
 - The maps in src/maps have the shape that Apollo's walking relies on, which src/trail.stet describes.
   That he can reach his goal is also checked at each step as the game runs.

@@ -7,25 +7,26 @@ import ./trail
 // Where the herd is walked backward. A fork is named by its clearing.
 pub type Plan = nowhere | everywhere | at_forks(List<Cell>)
 
-pub fn play_out(take night: Night, plan: Plan) -> Night {
-  while not night.is_over() { night.play(next_action(night, plan)) }
+// `gap` is how many steps it keeps behind the last cow.
+pub fn play_out(take night: Night, plan: Plan, gap: Int = 2) -> Night {
+  while not night.is_over() { night.play(next_action(night, plan, gap)) }
   night
 }
 
-pub fn next_action(night: Night, plan: Plan) -> Action {
+pub fn next_action(night: Night, plan: Plan, gap: Int = 2) -> Action {
   if wanted_gait(night, plan) != night.herd.gait { return :turn_herd }
 
   last =
     night.herd.loose().max_by(cow => night.to_cave.at(cow.at)) else panic("the night isn't over")
-  walk_toward(night, heels(night, last.at))
+  walk_toward(night, heels(night, last.at, gap))
 }
 
-// The places within two steps of a cow that are farthest from the cave.
-fn heels(night: Night, cow: Cell) -> List<Cell> {
+// The places within `gap` steps of a cow, at most two, that are farthest from the cave.
+fn heels(night: Night, cow: Cell, gap: Int) -> List<Cell> {
   near = List
     .filled_by(25, i => Cell { x: cow.x + i % 5 - 2, y: cow.y + i / 5 - 2 })
     .filter(
-      cell => cell.distance_to(cow) <= 2
+      cell => cell.distance_to(cow) <= gap
         and is_free(night, cell)
         and night.land.is_clear_between(cell, cow)
     )

@@ -2,6 +2,7 @@ import ./drover { Plan }
 import ./grid { Cell, Heading, right_of }
 import ./land { Land }
 import ./night { Action }
+import ./seer
 import ./trail
 
 test "every map fits the screen, and all of it can be reached" {
@@ -64,21 +65,87 @@ fn good_plan(chapter: Chapter) -> Plan {
 }
 
 // How many cows are hidden on each of several nights.
-fn scores(chapter: Chapter, plan: Plan) -> List<Int> {
+fn scores(chapter: Chapter, plan: Plan, gap: Int) -> List<Int> {
   List.filled_by(
     6,
-    seed => Int(drover.play_out(chapter.begin(u64(seed)), plan).herd.count(:hidden)),
+    seed => Int(drover.play_out(chapter.begin(u64(seed)), plan, gap).herd.count(:hidden)),
   )
 }
 
 test "every night can be won by turning at the right forks, but not by one gait alone" {
-  chapter = each(Chapter.all)
+  (chapter, gap) = (each(Chapter.all), each(1, 2))
   herd = chapter.begin(0).herd.cows.size
-  (cunning, trotting, backing) =
-    (scores(chapter, good_plan(chapter)), scores(chapter, :nowhere), scores(chapter, :everywhere))
+  (cunning, trotting, backing) = (
+    scores(chapter, good_plan(chapter), gap),
+    scores(chapter, :nowhere, gap),
+    scores(chapter, :everywhere, gap),
+  )
   expect cunning.count(hidden => hidden == herd) >= 3
   expect (trotting + backing).all(hidden => hidden < herd - 1)
   expect cunning.sum() > max(trotting.sum(), backing.sum())
+}
+
+// This holds for any player, since a cow takes at most one step in a beat.
+test "if Apollo keeps to the road, he's at the cave before the last cow could be" {
+  night = each(Chapter.all).begin(0)
+  var clearing = night.apollo.at, steps = 0
+  while night.to_cave.at(clearing) >= trail.spacing {
+    clearing = trail.passes(night.land, clearing)
+        .map(heading => clearing.step(heading, trail.spacing))
+        .min_by(next => night.to_cave.at(next))
+      else panic("every clearing has a pass")
+    steps += trail.spacing
+  }
+
+  arrival = night.hours.pursuit + (steps + night.to_cave.at(clearing)).ceil_div(3)
+  expect night.herd.cows.any(cow => night.to_cave.at(cow.at) > arrival)
+}
+
+test "a player who looks ahead can't hide the whole herd with one gait" {
+  set_time_limit(120s)
+  var night = each(Chapter.all).begin(1)
+  if each(false, true) { night.play(:turn_herd) }
+  expect seer.best_count(night, 12) < night.herd.cows.size
+}
+
+test "the player who looks ahead does hide a trotting herd when the head start is long enough" {
+  set_time_limit(120s)
+  night = Night.new(chart.parse(onchestus), Hours { pursuit: 56, dawn }, 1)
+  expect seer.best_count(night, 12) == 6
+}
+
+table action_of(key: u8) -> Action {
+  'w'  => :walk(:north)
+  'd'  => :walk(:east)
+  's'  => :walk(:south)
+  'a'  => :walk(:west)
+  'c'  => :call
+  else => :wait
+}
+
+// The first is a plain race. The others send a cow the wrong way through a pass, to leave false
+// prints without turning the herd.
+const old_wins: List<(Chapter, Text)> = [
+  (
+    :onchestus,
+    "ddddddddddddddddddddddddddddddddwzdddsssszsssaaaaaaasassaaaaaaaaassasssaaaaaaaaaaaad",
+  ),
+  (
+    :onchestus,
+    "ddddddddddddddddddddddddddddddddczdzsdsdssasaccsdccaaaaaasazassasaaaaawaaassssasaaaaaaaaaaaaad",
+  ),
+  (
+    :pylos,
+    "aaaadaawaasaaasssssddssdwssssssscscdazasaaaaaaawawwaawawaswwwaawawaaaaaaassssasssasaad",
+  ),
+  (:pylos, "aaaaawaazasaasssssdsdsdsssdsssascdazasaaaaadwaawawaaawawawwaawawaaaaaasassssssasaaad"),
+]
+
+test "keys that once hid a whole herd without turning it now lose a cow" {
+  (chapter, keys) = each(old_wins)
+  var night = chapter.begin(1)
+  for key in keys.bytes { night.play(action_of(key)) }
+  expect night.herd.count(:reclaimed) > 0
 }
 
 // A stretch of a night: one key held down, or some good herding.
