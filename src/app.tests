@@ -1,5 +1,8 @@
+import ./chart
 import ./drover
 import ./grid { Cell }
+import ./herd { Herd }
+import ./night { Hours }
 
 fn App.finish(edit self, plan: drover.Plan) {
   while @page() == :night { @play(drover.next_action(@night, plan)) }
@@ -26,4 +29,24 @@ test "the nights follow in order, and then come the rules" {
   }
 
   expect app.page() == :rules and app.best.size == 5
+}
+
+test "a cow that's still out at dawn isn't in the best count" {
+  var app = App.new(1)
+  app.night = Night.new(chart.parse("HcO,,,,,,,c"), Hours { pursuit: 2, dawn: 2 }, 1)
+  for _ in 0..2 { app.play(:wait) }
+  expect app.best.get(:pieria) == 1
+}
+
+test "each new try stumbles its own way, and its map is traced from the start" {
+  var app = App.new(1), herds = List<Herd>()
+  for _ in 0..2 {
+    app.begin(:pieria)
+    expect app.traced == 1
+    app.finish(:everywhere)
+    app.trace_on()
+    herds.push(app.night.herd)
+  }
+
+  expect herds[0] != herds[1]
 }

@@ -1,5 +1,6 @@
 // A Session runs the view with no terminal.
 import ./drover
+import ./grid { Cell }
 
 fn render(edit session: ui.Session, edit app: App) -> Text {
   session.render((edit provider) => with ui.View = edit provider { show(edit app) }).text()
@@ -151,6 +152,18 @@ test "any keys leave a page on the screen" (choices: List<(u8, u8)>) {
 test "the rules page lists the best count of a night that has been finished" {
   expect not screen_after("?").contains("hid 0")
   expect screen_after("{"z".repeat(70)}?").contains("The Pastures of Pieria     hid 0")
+}
+
+test "a night that's won shows the whole herd hidden, and so does the rules page" {
+  var app = App.new(1)
+  app.close_rules()
+  while app.page() == :night {
+    app.play(drover.next_action(app.night, :at_forks([Cell { x: 12, y: 7 }])))
+  }
+
+  expect page(app).text().contains("hidden 5  loose 0  caught 0")
+  app.open_rules()
+  expect page(app).text().contains("The Pastures of Pieria     hid 5")
 }
 
 test "each night can be drawn at every beat of a chase" {

@@ -1,0 +1,27 @@
+import ./chart
+import ./night { Hours }
+
+fn text_of(runs: [Run]) -> Text { runs.map(run => run.text).join("") }
+
+test "the tally counts each fate" {
+  var night = Night.new(chart.parse("\n\n..c.H..ccO,,,,,,,ccc"), Hours { pursuit: 0, dawn: 9 }, 1)
+  for _ in 0..3 { night.play(:walk(:east)) }
+  expect text_of(tally(night)) == "hidden 2  loose 3  caught 1"
+}
+
+test "the moon is halfway over at midnight, and has set at dawn" {
+  var night = Night.new(chart.parse("Hc,,,,,,,O"), Hours { pursuit: 8, dawn: 8 }, 1)
+  for _ in 0..4 { night.play(:wait) }
+  expect text_of(moon(night)) == "········☾········ dawn"
+  for _ in 0..4 { night.play(:wait) }
+  expect text_of(moon(night)) == "················☾ dawn"
+}
+
+test "it says when Apollo is tracking, and when he's in a dead end" {
+  drawing = "\n\nH........#.c.O\n.#########.###\n.#########.###\n.#########.###\n...........###"
+  var night = Night.new(chart.parse(drawing), Hours { pursuit: 0, dawn: 9 }, 1)
+  night.play(:wait)
+  expect pursuit(night).text == "Apollo is reading the tracks."
+  night.play(:wait)
+  expect pursuit(night).text == "Apollo hunts in a dead end."
+}
