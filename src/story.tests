@@ -103,8 +103,11 @@ test "if Apollo keeps to the road, he's at the cave before the last cow could be
 
 test "a player who looks ahead can't hide the whole herd with one gait" {
   set_time_limit(120s)
-  var night = each(Chapter.all).begin(1)
-  if each(false, true) { night.play(:turn_herd) }
+
+  // A trot is the same for every seed.
+  (is_backing, seed) = each((false, 1), (true, 1), (true, 2), (true, 3))
+  var night = each(Chapter.all).begin(u64(seed))
+  if is_backing { night.play(:turn_herd) }
   expect seer.best_count(night, 12) < night.herd.cows.size
 }
 

@@ -37,7 +37,7 @@ test "each arrow and each of w, a, s and d walks Hermes its own way on the scree
   (column, row) = place_of(screen_after("d"), "}H")
   screen = screen_after("d{each(letter, arrow)}")
   expect place_of(screen, "}H") == (column + right, row + down)
-  expect screen.contains("Apollo sets out in 38.")
+  expect screen.contains("Apollo sets out in 32.")
 }
 
 test "z waits, c calls and space turns the herd, and no other key plays" {
@@ -93,10 +93,10 @@ test "a cow shows which way it faces, and leaves arrows behind it" {
 
 test "the status lines follow the night" {
   expect screen_after("").contains("hidden 0  loose 5  caught 0")
-  expect screen_after("zz").contains("The herd trots forward.   Apollo sets out in 38.")
+  expect screen_after("zz").contains("The herd trots forward.   Apollo sets out in 32.")
   expect screen_after(" ").contains("BACKWARD")
   expect screen_after(" {"d".repeat(16)}").contains("A cow is behind you.")
-  expect screen_after("z".repeat(41)).contains("Apollo has caught a cow!")
+  expect screen_after("z".repeat(35)).contains("Apollo has caught a cow!")
 }
 
 test "a fork shows which way Apollo will go" { expect screen_after("").contains("☼↑") }
