@@ -68,3 +68,9 @@ test "the lit cells are just the six on the border of each of a fork's passes" {
     cell.x < 14 and min(across, along) <= 1 and max(across, along) >= 2
   })
 }
+
+test "a print that points away from the cave has the color of a backing cow" {
+  night = Chapter.pieria.begin(1)
+  expect print_color(night, Cell { x: 9, y: 7 }, :east) == palette.trotting
+  expect print_color(night, Cell { x: 9, y: 7 }, :west) == palette.backing
+}

@@ -189,3 +189,45 @@ test "Hermes can overtake a cow that's running the wrong way, and drive it home"
   night.repeat(:walk(:west), 12)
   expect night.herd.count(:hidden) == 1
 }
+
+test "a call carries twelve steps" {
+  distance = each(12, 13)
+  var night = night_on("c{".".repeat(distance - 1)}H..O")
+  night.play(:call)
+  expect night.herd.cows[0].at.x == if distance == 12 { 1 } else { 0 }
+}
+
+test "a cow goes away from the cave only with Hermes within two steps, and then at half speed" {
+  var left_alone = night_on("O.H..c........"), pressed = night_on("O.H.c.........")
+  left_alone.repeat(:wait, 3)
+  expect left_alone.herd.cows[0].at.x == 5
+  pressed.play(:wait)
+  for beat in 1..=6 {
+    pressed.play(:walk(:east))
+    expect pressed.herd.cows[0].at.x == 5 + beat / 2
+  }
+}
+
+test "a backing cow stumbles on about one step in four, to either side" {
+  var rows = List<Int>()
+  for seed in 0..1000 {
+    var night = night_on("....O\nHc..O\n....O", u64(seed))
+    night.play(:turn_herd)
+    night.play(:wait)
+    rows.push(night.herd.cows[0].at.y)
+  }
+
+  expect 220 <= rows.count(y => y != 1) <= 280
+  expect rows.count(y => y == 0) >= 100 and rows.count(y => y == 2) >= 100
+}
+
+test "a cow doesn't run onto Apollo" {
+  var night = chase("Hc.......O")
+  night.play(:wait)
+  expect night.herd.cows[0].at.x == 1 and night.herd.cows[0].fate == :reclaimed
+}
+
+test "a cow is a straggler once it's two steps behind Hermes" {
+  expect night_on("c.H..O").has_straggler()
+  expect not night_on(each("cH..O", "Hc..O")).has_straggler()
+}

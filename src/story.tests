@@ -13,6 +13,10 @@ test "every map fits the screen, and all of it can be reached" {
   }
 }
 
+test "every night has its dawn after 200 beats" {
+  expect each(Chapter.all).begin(0).hours.dawn == 200
+}
+
 test "the herd begins by facing the way out of the pasture" {
   facings = Chapter.all.map(chapter => chapter.begin(0).herd.cows[0].facing)
   expect facings == [:east, :east, :east, :north, :west]
