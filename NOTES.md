@@ -7,9 +7,9 @@
   - Night 1: `dddddddzsdzddssdadwccdsasaassaasssdddddddddddddwwwwwdwwddwddddddzsddsdsssddsw`
   - Night 4: `wwwwdwwzdddddddccsaccddddddddddddddzddddssssddddddddwwdwwwwwwwaaawwwadwdw`
 
-  A head start short enough to stop them leaves no time to play the first fork. It would take narrower
-  passes, or cows that can't be chased away from the cave, so the game is left as it is. A very wide
-  search that knew each stumble in advance also once won night 5 backward all the way.
+  A head start short enough to stop them leaves too little time for ordinary play. It would take
+  narrower passes, or cows that can't be chased away from the cave, so the game is left as it is. A
+  very wide search that knew each stumble in advance also once won night 5 backward all the way.
 - **Does time pass by itself?** The brief doesn't say. A terminal can't tell when a key is released,
   so here each key is one beat of the night, and nothing moves between keys.
 - **Can Apollo take cattle out of the cave?** Here he can't. The tracks buy the time to get them in.

@@ -22,11 +22,13 @@ It needs a UTF-8 terminal of at least 80 by 24. Time passes only when you press 
 The gold `☼` sign at a fork shows which way Apollo will go if the prints stay as they are.
 
 ## What's proved
+These hold for any map and any keys. They don't show that the game can't stop with a panic.
 - In a beat when no cow is in plain sight of Apollo, where he walks and how long he stops depend only
   on the ground, the prints and his own search so far, wherever the herd, Hermes and the cave are.
+  The one exception is that he doesn't move once the last cow is in.
 - When he looks, he sees the nearest loose cow that's within six steps and has no cliff in the
   rectangle between them, in any direction, and nothing else. He then steps nearer to it, or takes it
-  back if it's beside him.
+  back if it's beside him. That he looks before each step, and his pace in a chase, are only tested.
 - At a fork he picks an unsearched pass whose six cells score highest, with one for each print that
   leads on and less one for each that points back. He steps that way, and keeps on for the next
   clearing unless he sees a cow. He never picks a pass where prints point back and none lead on, while
@@ -34,9 +36,9 @@ The gold `☼` sign at a fork shows which way Apollo will go if the prints stay 
   searched, breaking a tie and retracing his steps are only tested.
 - In a beat, a cow takes at most one step, facing ahead at a trot and behind when it's backing. If it
   leaves sand or grass, its print there points the way it faced, in place of the old one. Nothing else
-  changes a print, and rock never has one.
+  in a night changes a print, and rock never has one.
 - No cow appears, vanishes or is counted twice. A cow is hidden just when it's in the cave, and it
-  stays so. Apollo takes back only a cow that's beside him.
+  stays so. Apollo takes back only a cow that's beside him. Showing the counts is only tested.
 - Apollo's recorded journey has every step that he took, with no jumps, and he never steps into a
   cliff. Drawing it, and counting his wrong turns, are only tested.
 - Hermes and the cows never stand in a cliff, and no two of them share a cell while the cows are loose.
@@ -45,13 +47,14 @@ The gold `☼` sign at a fork shows which way Apollo will go if the prints stay 
   walking into a cliff, which take none.
 
 ## What's only tested
-- On every beat of random and well-played nights, the cows and Hermes stay out of the cliffs and out
-  of each other's cells, and waiting always brings the night to an end.
-- A simple scripted player, one or two steps behind the last cow, can hide the whole herd on every
-  night by turning it at the right forks, and loses at least two cows if it keeps to one gait. A
-  player that looks ahead for the quickest drive can't hide a whole herd with one gait either, and no
-  herd is fast enough to beat Apollo to the cave if he keeps to the road. This doesn't mean that only
-  turning can win: NOTES.md has keys that win two nights by chasing a cow back through a pass.
-- How cows behave, the screens and the keys.
+- Random and well-played nights run to their end without a panic, and Hermes moves one cell at a time.
+- The balance, on a few seeds of each night. A simple scripted player, one or two steps behind the last
+  cow, can hide the whole herd by turning it at the right forks, and loses at least two cows if it keeps
+  to one gait. A player that looks ahead for the quickest drive can't hide a whole herd with one gait
+  either, and no herd is fast enough to beat Apollo to the cave if he keeps to the road. This doesn't
+  mean that only turning can win: NOTES.md has keys that win two nights without it.
+- Each sign shows the way that Apollo then goes, on every map and over random prints.
+- The board and the last map are compared with the night, cell by cell.
+- How cows behave, the other screens and every key.
 - The maps in src/maps have the shape that Apollo's walking relies on, which src/trail.stet describes.
   That he can reach his goal is also checked at each step as the game runs.
