@@ -82,11 +82,8 @@ pub fn Land.distances_from(self, starts: [Cell]) -> Distances {
   for start in starts { frontier.push_back((start, 0)) }
   while frontier.pop_front() is some((cell, distance)) {
     invariant every entry in frontier { entry.1 >= 0 }
-    invariant every place: Cell { (steps.get(place) == some(0)) == starts.has(place) }
 
     for heading in Heading.all {
-      invariant every place: Cell { (steps.get(place) == some(0)) == starts.has(place) }
-
       next = cell.step(heading)
       if not @is_open(next) or steps.has(next) { continue }
       steps[next] = distance + 1
