@@ -1,4 +1,5 @@
 import ./chart
+import ./story { Chapter }
 
 // He starts in the west, and comes to a fork with dead ends to the north, east and south.
 const crossroads = """
@@ -82,4 +83,16 @@ test "he runs to where he saw a cow, and then takes up the search from there" {
   expect apollo.at == Cell { x: 6, y: 8 }
   for _ in 0..7 { apollo.step(land, none) }
   expect apollo.at == Cell { x: 7, y: 2 }
+}
+
+test "a cow that draws him back out of a pass doesn't make him give up the road beyond it" {
+  first_fork = Cell { x: 12, y: 7 }
+  night = Chapter.pieria.begin(1)
+  var land = copy night.land, apollo = night.apollo
+  for cell in trail.pass_cells(first_fork, :south) { land.stamp(cell, :south) }
+  while apollo.at != first_fork.step(:south, 3) { apollo.step(land, none) }
+  apollo.step(land, first_fork.step(:south))
+  while apollo.at != first_fork { apollo.step(land, none) }
+  apollo.step(land, none)
+  expect apollo.at == first_fork.step(:south)
 }
