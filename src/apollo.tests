@@ -1,3 +1,4 @@
+import random
 import ./chart
 import ./story { Chapter }
 
@@ -95,4 +96,25 @@ test "a cow that draws him back out of a pass doesn't make him give up the road 
   while apollo.at != first_fork { apollo.step(land, none) }
   apollo.step(land, none)
   expect apollo.at == first_fork.step(:south)
+}
+
+test "whatever the prints and wherever cows draw him, he has been everywhere before he gives up" (
+  chapter: Chapter,
+  seed: u64,
+  chases: u8,
+) {
+  night = chapter.begin(seed)
+  var land = copy night.land, apollo = night.apollo, rng = random.new(seed)
+  cells = night.land.floor.keys()
+  for cell in cells { land.stamp(cell, Heading.all[rng.below(4)]) }
+  for _ in 0..chases {
+    for _ in 0..rng.below(12) { apollo.step(land, none) }
+    in_sight = cells.filter(
+      cell => 1 < cell.distance_to(apollo.at) <= 6 and land.is_clear_between(cell, apollo.at)
+    )
+    apollo.step(land, rng.choice(in_sight))
+  }
+
+  while not apollo.has_run_out(land) { apollo.step(land, none) }
+  expect Set.of(apollo.journey.map(trail.clearing_of)) == Set.of(cells.map(trail.clearing_of))
 }
