@@ -40,6 +40,8 @@
   that points back. A tie goes to the first pass clockwise from north.
 - A fork has a sign only while he has more than one new way to choose from there, and not if he'll run
   across it toward a cow.
+- A clearing counts as searched once he steps into it, unless a cow draws him back out while it still
+  has a new way.
 - With no new way left he retraces his steps, and once he has been everywhere he starts again.
 - He sees a cow within six steps, if the rectangle between them has no cliff. He ignores Hermes.
 - He stops for ten beats at a dead end, and for three after catching a cow, and sees nothing then.

@@ -8,8 +8,10 @@ pub type Apollo {
   pub readonly at: Cell,
   // Every cell that he has stood in, in order.
   pub readonly journey: List<Cell>,
-  // The clearings that he has searched, each with the way back out. The first has none.
-  pub readonly searched: Map<Cell, Heading?>,
+  // The clearings that lead from where he began to the one that he's in, with none twice.
+  route: List<Cell>,
+  // Those, and the clearings that he left with no new way to try.
+  searched: Set<Cell>,
   // The center of a clearing, or the place where he last saw a cow.
   goal: Cell,
 }
@@ -25,7 +27,8 @@ pub fn Apollo.new(clearing: Cell) -> Apollo {
   Apollo {
     at: clearing,
     journey: [clearing],
-    searched: Map.of_pairs([(clearing, none)]),
+    route: [clearing],
+    searched: Set.of([clearing]),
     goal: clearing,
   }
 }
@@ -82,15 +85,25 @@ pub fn Apollo.step(edit self, land: Land, seen: Cell?) {
   }) else panic("a cliff is between Apollo and his goal")
 
   next = @at.step(heading)
-  clearing = trail.clearing_of(next)
-  if not @searched.has(clearing) { @searched[clearing] = opposite(heading) }
+  @remember(land, trail.clearing_of(next))
   @at = next
   @journey.push(next)
 }
 
+// Brings his route up to the clearing that he's stepping into. If a cow has drawn him back out of
+// one that still has a new way, he has yet to search it.
+fn Apollo.remember(edit self, land: Land, clearing: Cell) {
+  _ = @searched.add(clearing)
+  _ = @route.push_unique(clearing)
+  while @route.last() is some(left) and left != clearing {
+    if @choose(land, left) is not none { @searched.swap_remove(left) }
+    _ = @route.pop()
+  }
+}
+
 // Whether he's back where he began, with nowhere new to go.
 pub fn Apollo.has_run_out(self, land: Land) -> Bool {
-  @searched.get(@at) is some(none) and @choose(land, @at) is none
+  @route.first() == some(@at) and @choose(land, @at) is none
 }
 
 fn Apollo.pick_goal(edit self, land: Land) {
@@ -102,10 +115,12 @@ fn Apollo.pick_goal(edit self, land: Land) {
     return
   }
 
-  if @has_run_out(land) { @searched = Map.of_pairs([(clearing, none)]) }
-  way_back = @searched.get(clearing) else panic("he has searched the clearing that he's in")
-  heading = @choose(land, clearing) else way_back else panic("every clearing has a pass")
-  @goal = clearing.step(heading, trail.spacing)
+  if @has_run_out(land) { @searched = Set.of([clearing]) }
+  @goal = if @choose(land, clearing) is some(heading) {
+    clearing.step(heading, trail.spacing)
+  } else {
+    @route.get(@route.size - 2) else panic("every clearing has a pass")
+  }
 }
 
 // Whether a pass has prints that point back to the clearing, and none that lead away.
