@@ -70,6 +70,12 @@ test "a call brings a straggler around Hermes, and leaves the cows that are ahea
   expect night.to_cave.at(night.herd.cows[1].at) == night.to_cave.at(night.hermes) - 2
 }
 
+test "a called cow goes around Hermes on the side that's open" {
+  var night = night_on(".c.\n.H#\n..#\n..#\n.O#")
+  night.repeat(:call, 8)
+  expect night.herd.cows[0].at.y >= 3
+}
+
 test "the last cow's prints replace the first one's" {
   var night = night_on("Hc.c..........O")
   night.repeat(:wait, 2)
