@@ -55,6 +55,24 @@ test "no cow can leave a fork without treading where Apollo reads" {
   }
 }
 
+test "wherever Hermes stands, calling gets a cow past him, unless he has it boxed in" {
+  set_time_limit(120s)
+  map = chart.parse(drawing(each(Chapter.all)))
+  for hermes, _ in map.land.floor {
+    for cow in Heading.all.map(heading => hermes.step(heading)) {
+      exits = Heading.all.count(heading => map.land.is_open(cow.step(heading)))
+      if not map.land.is_open(cow) or map.cave.has(cow) or exits == 1 { continue }
+      var night =
+        Night.new(chart.Chart { ..map, hermes, cows: [cow] }, Hours { pursuit: dawn, dawn }, 1)
+      while not night.is_over()
+          and night.to_cave.at(night.herd.cows[0].at) > night.to_cave.at(hermes) - 2 {
+        night.play(:call)
+        expect night.beat < 10
+      }
+    }
+  }
+}
+
 // The forks at which the simple player does well to turn the herd.
 fn good_plan(chapter: Chapter) -> Plan {
   forks: List<(Int, Int)> = match chapter {
