@@ -149,7 +149,7 @@ pub fn Herd.move(edit self, edit land: Land, senses: Senses, edit rng: Rng) {
     heading = instinct.choose(cow, @gait, free, senses, edit rng) else continue
 
     // A cow that's chased away from the cave drags its feet, so Hermes can get around it.
-    is_reluctant = not senses.is_calling and not senses.is_homeward(cow.at, heading)
+    is_reluctant = not senses.is_calling() and not senses.is_homeward(cow.at, heading)
     @cows[index].step(heading, @gait, edit land)
     if is_reluctant { @cows[index].rest = 1 }
     if senses.to_cave.at(@cows[index].at) == 0 { @cows[index].fate = :hidden }
@@ -174,7 +174,7 @@ fn Herd.movers(self, land: Land, senses: Senses) -> List<Size> {
     invariant every other in stirred { nearest_first[..rank].has(other) }
 
     at = @cows[index].at
-    is_stirred = if senses.is_calling {
+    is_stirred = if senses.is_calling() {
       senses.answers_call(at)
     } else {
       senses.to_hermes.at(at) <= instinct.flight_distance(land.ground_at(at))
@@ -185,6 +185,6 @@ fn Herd.movers(self, land: Land, senses: Senses) -> List<Size> {
   }
 
   stirred.retain(index => @cows[index].rest == 0)
-  if not senses.is_calling { stirred.reverse() }
+  if not senses.is_calling() { stirred.reverse() }
   stirred
 }

@@ -30,10 +30,13 @@ pub table flight_distance(ground: Ground) -> Int {
 pub data Senses {
   hermes: Cell,
   apollo: Cell?,
-  is_calling: Bool,
   to_hermes: read Distances,
   to_cave: read Distances,
+  // While Hermes is calling, how far it is to the cave by the ways that go around him.
+  detour: Distances?,
 }
+
+pub fn Senses.is_calling(self) -> Bool { @detour is not none }
 
 pub fn Senses.is_homeward(self, from: Cell, heading: Heading) -> Bool {
   @to_cave.at(from.step(heading)) < @to_cave.at(from)
@@ -48,8 +51,8 @@ pub fn Senses.answers_call(self, at: Cell) -> Bool {
 pub fn choose(cow: Cow, gait: Gait, free: [Heading], senses: Senses, edit rng: Rng) -> Heading? {
   claim if result is some(heading) { free.has(heading) }
 
-  wanted = try if senses.is_calling {
-    catch_up(cow, gait, free, senses)
+  wanted = try if senses.detour is some(detour) {
+    catch_up(cow, gait, free, if detour.reaches(cow.at) { detour } else { senses.to_cave })
   } else {
     flee(cow, gait, free, senses)
   }
@@ -62,14 +65,11 @@ pub fn choose(cow: Cow, gait: Gait, free: [Heading], senses: Senses, edit rng: R
   wanted
 }
 
-// A cow that's called isn't afraid. It makes for the cave, and steps around Hermes if it has to.
-fn catch_up(cow: Cow, gait: Gait, free: [Heading], senses: Senses) -> Heading? {
-  homeward = free.filter(heading => senses.is_homeward(cow.at, heading))
-  if homeward.is_empty() and senses.to_hermes.at(cow.at) == 1 {
-    return free.first_where(heading => away_from(senses.hermes, cow.at, heading) == 0)
-  }
-
-  homeward.first_where(heading => heading != opposite(cow.course(gait))) else homeward.first()
+// A cow that's called isn't afraid. It takes the shortest way to the cave, which goes around Hermes
+// unless he has left no room.
+fn catch_up(cow: Cow, gait: Gait, free: [Heading], way: Distances) -> Heading? {
+  onward = free.filter(heading => way.at(cow.at.step(heading)) < way.at(cow.at))
+  onward.first_where(heading => heading != opposite(cow.course(gait))) else onward.first()
 }
 
 // A cow leaves the way to the cave only when Hermes is at its heels, so one that he has overtaken

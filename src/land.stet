@@ -73,9 +73,11 @@ pub fn Distances.at(self, cell: Cell) -> Int {
   @steps.get(cell) else panic("a map's open cells are all joined")
 }
 
+pub fn Distances.reaches(self, cell: Cell) -> Bool { @steps.has(cell) }
+
 pub spec fn Distances.is_zero_at(self, cell: Cell) -> Bool { @steps.get(cell) == some(0) }
 
-pub fn Land.distances_from(self, starts: [Cell]) -> Distances {
+pub fn Land.distances_from(self, starts: [Cell], avoiding: Cell? = none) -> Distances {
   claim every cell: Cell { result.is_zero_at(cell) == starts.has(cell) }
 
   var steps = Map.of(starts, start => (start, 0)), frontier = Deque<(Cell, Int)>()
@@ -85,7 +87,7 @@ pub fn Land.distances_from(self, starts: [Cell]) -> Distances {
 
     for heading in Heading.all {
       next = cell.step(heading)
-      if not @is_open(next) or steps.has(next) { continue }
+      if not @is_open(next) or next == avoiding or steps.has(next) { continue }
       steps[next] = distance + 1
       frontier.push_back((next, distance + 1))
     }

@@ -120,7 +120,13 @@ pub fn Night.play(edit self, action: Action) {
 fn Night.move_herd(edit self, is_calling: Bool) {
   to_hermes = @land.distances_from([@hermes])
   apollo = if @is_pursued() { some(@apollo.at) } else { none }
-  senses = Senses { hermes: @hermes, apollo, is_calling, to_hermes, to_cave: @to_cave }
+  detour = if is_calling {
+    some(@land.distances_from(@cave.filter(cell => cell != @hermes), avoiding: @hermes))
+  } else {
+    none
+  }
+
+  senses = Senses { hermes: @hermes, apollo, to_hermes, to_cave: @to_cave, detour }
   @herd.move(edit @land, senses, edit @rng)
 }
 
