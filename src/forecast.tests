@@ -72,3 +72,12 @@ test "no sign points another way at a fork that he'll run across to where he saw
   expect apollo.journey[10..] == [first_fork, first_fork.step(:south)]
   expect not signs.has(first_fork)
 }
+
+test "a fork that he'll run across has no sign, even if he'll have a choice when he's back" {
+  fork = Cell { x: 17, y: 12 }
+  night = Chapter.onchestus.begin(1)
+  var apollo = night.apollo
+  while apollo.at != fork.step(:east, 2) { apollo.step(night.land, none) }
+  apollo.step(night.land, fork.step(:west, 3))
+  expect not choices(apollo, night.land).has(fork)
+}
