@@ -1,5 +1,6 @@
 import random
 import ./chart
+import ./lure
 import ./story { Chapter }
 
 // He starts in the west, and comes to a fork with dead ends to the north, east and south.
@@ -109,10 +110,7 @@ test "whatever the prints and wherever cows draw him, he has been everywhere bef
   for cell in cells { land.stamp(cell, Heading.all[rng.below(4)]) }
   for _ in 0..chases {
     for _ in 0..rng.below(12) { apollo.step(land, none) }
-    in_sight = cells.filter(
-      cell => 1 < cell.distance_to(apollo.at) <= 6 and land.is_clear_between(cell, apollo.at)
-    )
-    apollo.step(land, rng.choice(in_sight))
+    lure.show_cow(edit apollo, land, edit rng)
   }
 
   while not apollo.has_run_out(land) { apollo.step(land, none) }

@@ -1,5 +1,6 @@
 import random
 import ./drover
+import ./lure
 import ./story { Chapter }
 
 const first_fork = Cell { x: 12, y: 7 }
@@ -37,10 +38,11 @@ fn expect_true_signs(take apollo: Apollo, land: Land) {
   while not apollo.has_run_out(land) {
     (from, new_ways) =
       (apollo.at, Heading.all.count(way => apollo.is_new_way(land, apollo.at, way)))
+    is_choosing = apollo.is_choosing()
     apollo.step(land, none)
     if from != trail.clearing_of(from) or passed.has(from) { continue }
     _ = passed.add(from)
-    expect signs.has(from) == (new_ways > 1)
+    expect signs.has(from) == (is_choosing and new_ways > 1)
     if signs.swap_remove(from) is some(way) { expect apollo.at == from.step(way) }
   }
 
@@ -60,6 +62,17 @@ test "whatever the prints, each sign shows the way he goes" (
 
   for _ in 0..head_start { apollo.step(land, none) }
   expect_true_signs(apollo, land)
+}
+
+test "wherever he last saw a cow, each sign shows the way he goes" (chapter: Chapter, seed: u64) {
+  night = chapter.begin(seed)
+  var land = copy night.land, apollo = night.apollo, rng = random.new(seed)
+  for cell, _ in night.land.floor { land.stamp(cell, Heading.all[rng.below(4)]) }
+  for _ in 0..10 {
+    for _ in 0..rng.below(30) { apollo.step(land, none) }
+    lure.show_cow(edit apollo, land, edit rng)
+    expect_true_signs(apollo, land)
+  }
 }
 
 test "no sign points another way at a fork that he'll run across to where he saw a cow" {
