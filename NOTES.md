@@ -39,7 +39,7 @@
 - Apollo scores a pass by its six lit cells: one for each print that leads away, less one for each
   that points back. A tie goes to the first pass clockwise from north.
 - A fork has a sign only while he has more than one new way to choose from there, and not if he'll run
-  across it toward a cow.
+  across it to where he last saw a cow.
 - A clearing counts as searched once he steps into it, unless a cow draws him back out while it still
   has a new way.
 - With no new way left he retraces his steps, and once he has been everywhere he starts again.

@@ -5,15 +5,15 @@ import ./grid { Cell, Heading }
 import ./land { Land }
 import ./trail
 
-// Sends a copy of him through the rest of his search, and notes his next choice at each fork. A
-// fork where he has no choice left isn't listed.
+// Sends a copy of him through the rest of his search, and notes his choice when he's next at each
+// fork. A fork isn't listed if he'll have no choice left there, or will run across it.
 pub fn choices(take scout: Apollo, land: Land) -> Map<Cell, Heading> {
-  var found = Map<Cell, Heading>()
+  var found = Map<Cell, Heading>(), passed = Set<Cell>()
   while not scout.has_run_out(land) {
     at = scout.at
     has_choice =
       scout.is_choosing() and Heading.all.count(heading => scout.is_new_way(land, at, heading)) > 1
-    if has_choice and not found.has(at) and scout.choose(land, at) is some(heading) {
+    if passed.add(at) and has_choice and scout.choose(land, at) is some(heading) {
       found[at] = heading
     }
 
