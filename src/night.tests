@@ -62,6 +62,12 @@ test "a cow lets Hermes come nearer on grass than on sand" {
   expect on_grass.herd.cows[0].at.x == 4 and on_sand.herd.cows[0].at.x == 6
 }
 
+test "a running cow stirs one that it touches, even one that's nearer to Hermes" {
+  var night = night_on("H,,ccc,,O\n,,,,,c,,O\n,,,ccc,,O")
+  night.play(:wait)
+  expect not night.herd.has_cow_at(Cell { x: 3, y: 2 })
+}
+
 test "a call brings a straggler around Hermes, and leaves the cows that are ahead or out of earshot" {
   var night = night_on("c.........c...H...c...O\n.......................")
   expect night.has_straggler()
