@@ -157,34 +157,35 @@ pub fn Herd.move(edit self, edit land: Land, senses: Senses, edit rng: Rng) {
 }
 
 // Lists the cows that will try to step, with the leaders first so that they make room for the rest.
-// A cow that takes fright also stirs the cows that it touches.
 fn Herd.movers(self, land: Land, senses: Senses) -> List<Size> {
   claim every index in result { index < @cows.size and @cows[index].fate == :loose }
   claim result.all_distinct(index => index)
 
-  nearest_first = List
+  stirred = @stirred(land, senses)
+  var movers = List
     .filled_by(@cows.size, index => Size(index))
     .filter(index => @cows[index].fate == :loose)
+    .filter(index => @cows[index].rest == 0 and stirred.has(@cows[index].at))
     .sorted_by(index => senses.to_hermes.at(@cows[index].at))
+  if not senses.is_calling() { movers.reverse() }
+  movers
+}
 
-  var stirred = List<Size>()
-  prove nearest_first.all_distinct(index => index)
-  for rank, index in nearest_first {
-    invariant stirred.all_distinct(each => each)
-    invariant every other in stirred { nearest_first[..rank].has(other) }
+// Where the cows are that answer a call or take fright. Fright spreads to every cow that's touched.
+fn Herd.stirred(self, land: Land, senses: Senses) -> List<Cell> {
+  cells = @loose().map(cow => cow.at)
+  if senses.is_calling() { return cells.filter(at => senses.answers_call(at)) }
 
-    at = @cows[index].at
-    is_stirred = if senses.is_calling() {
-      senses.answers_call(at)
-    } else {
-      senses.to_hermes.at(at) <= instinct.flight_distance(land.ground_at(at))
-        or stirred.any(other => @cows[other].at.distance_to(at) == 1)
+  var frightened =
+    cells.filter(at => senses.to_hermes.at(at) <= instinct.flight_distance(land.ground_at(at)))
+  var next = 0
+  while next < frightened.size {
+    for at in cells {
+      if at.distance_to(frightened[next]) == 1 { _ = frightened.push_unique(at) }
     }
 
-    if is_stirred { stirred.push(index) }
+    next += 1
   }
 
-  stirred.retain(index => @cows[index].rest == 0)
-  if not senses.is_calling() { stirred.reverse() }
-  stirred
+  frightened
 }
