@@ -99,6 +99,11 @@ test "the status lines follow the night" {
   expect screen_after("z".repeat(35)).contains("Apollo has caught a cow!")
 }
 
+test "it doesn't say to call a cow that's out of earshot" {
+  screen = screen_after("?3ccccccdddddddwwwwwaswwwwwww")
+  expect screen.contains("A cow is behind you") and not screen.contains("press c")
+}
+
 test "a fork shows which way Apollo will go" { expect screen_after("").contains("☼↑") }
 
 test "a small terminal is asked to grow" {
