@@ -45,6 +45,12 @@ pub fn pursuit(night: Night) -> Run {
   }
 }
 
+// What to do about a straggler, or else the night's hint.
+pub fn advice(night: Night, hint: Str) -> Run {
+  if not night.has_straggler() { return words(hint, palette.faint) }
+  words("A cow is behind you. Get around it, or press c to call it past you.", palette.hermes)
+}
+
 // The moon crosses the sky from dusk to dawn.
 pub fn moon(night: Night) -> List<Run> {
   gone = moon_track * night.beat / night.hours.dawn

@@ -1,5 +1,7 @@
-import ./chart
+import random
+import ./chart { Chart }
 import ./night { Hours }
+import ./story { Chapter }
 
 fn text_of(runs: [Run]) -> Text { runs.map(run => run.text).join("") }
 
@@ -24,4 +26,24 @@ test "it says when Apollo is tracking, and when he's in a dead end" {
   expect pursuit(night).text == "Apollo is reading the tracks."
   night.play(:wait)
   expect pursuit(night).text == "Apollo hunts in a dead end."
+}
+
+test "it says to call a straggler just when a call would move it" (chapter: Chapter, seed: u64) {
+  start = chapter.begin(seed)
+  var rng = random.new(seed)
+  var cells = start.land.floor.keys().filter(cell => not start.cave.has(cell))
+  rng.shuffle(edit cells)
+  hermes = cells[0]
+
+  // A cow that's beside him may be boxed in.
+  for cow in cells.filter(cell => cell.distance_to(hermes) > 1).first_items(10) {
+    var night = Night.new(
+      Chart { land: start.land, hermes, cows: [cow], cave: start.cave },
+      start.hours,
+      seed,
+    )
+    (is_behind, says_to_call) = (night.has_straggler(), advice(night, "").text.contains("press c"))
+    night.play(:call)
+    expect says_to_call == (is_behind and night.herd.cows[0].at != cow)
+  }
 }

@@ -114,13 +114,7 @@ fn draw_night(edit frame: Frame, app: App) {
   frame.put_row(1, rows - 3, [status.gait(app.night)])
   frame.put_row(27, rows - 3, [status.pursuit(app.night)])
   status.put_right(edit frame, rows - 3, status.moon(app.night))
-  advice = if app.night.has_straggler() {
-    words("A cow is behind you. Get around it, or press c to call it past you.", palette.hermes)
-  } else {
-    words(app.chapter.hint, palette.faint)
-  }
-
-  frame.put_row(1, rows - 2, [advice])
+  frame.put_row(1, rows - 2, [status.advice(app.night, app.chapter.hint)])
 }
 
 fn draw_ending(edit frame: Frame, app: App) {
