@@ -6,7 +6,7 @@ import ./grid { Cell, Heading, opposite, right_of }
 import ./land { Distances, Ground }
 
 // How many steps away a cow hears Hermes call.
-const earshot = 12
+pub const earshot = 12
 
 // A backing cow stumbles sideways on one step in this many.
 const stumble_odds = 4

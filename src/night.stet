@@ -130,9 +130,16 @@ fn Night.move_herd(edit self, is_calling: Bool) {
   @herd.move(edit @land, senses, edit @rng)
 }
 
-// Whether Hermes has left a cow behind him, where chasing the others won't move it.
-pub fn Night.has_straggler(self) -> Bool {
-  @herd.loose().any(cow => @to_cave.at(cow.at) > @to_cave.at(@hermes) + 1)
+// The cows that Hermes has left behind him, where chasing the others won't move them.
+fn Night.stragglers(self) -> List<Cow> {
+  @herd.loose().filter(cow => @to_cave.at(cow.at) > @to_cave.at(@hermes) + 1)
+}
+
+pub fn Night.has_straggler(self) -> Bool { not @stragglers().is_empty() }
+
+pub fn Night.can_call_straggler(self) -> Bool {
+  to_hermes = @land.distances_from([@hermes])
+  @stragglers().any(cow => to_hermes.at(cow.at) <= instinct.earshot)
 }
 
 // Where the nearest cow is that Apollo can see.

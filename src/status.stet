@@ -48,7 +48,13 @@ pub fn pursuit(night: Night) -> Run {
 // What to do about a straggler, or else the night's hint.
 pub fn advice(night: Night, hint: Str) -> Run {
   if not night.has_straggler() { return words(hint, palette.faint) }
-  words("A cow is behind you. Get around it, or press c to call it past you.", palette.hermes)
+  remedy = if night.can_call_straggler() {
+    "Get around it, or press c to call it past you."
+  } else {
+    "It's too far off to hear a call, so go back for it."
+  }
+
+  words("A cow is behind you. {remedy}", palette.hermes)
 }
 
 // The moon crosses the sky from dusk to dawn.
