@@ -5,11 +5,15 @@
   cow that's chased the wrong way through a pass leaves prints that point back, and Apollo believes
   them, as the brief says he must. So these keys hide the whole herd and never turn it:
   - Night 1: `dddddddzsdzddssdadwccdsasaassaasssdddddddddddddwwwwwdwwddwddddddzsddsdsssddsw`
-  - Night 4: `wwwwdwwzdddddddccsaccddddddddddddddzddddssssddddddddwwdwwwwwwwaaawwwadwdw`
+  - Night 4: `wwwwdwwzdddddddccdasdccaddddddddddddddddddasssdddddddddwdwwwwwwwwwaaawswwww`
 
   A head start short enough to stop them leaves too little time for ordinary play. It would take
   narrower passes, or cows that can't be chased away from the cave, so the game is left as it is. A
   very wide search that knew each stumble in advance also once won night 5 backward all the way.
+- **Should the screen say when he's running to where he last saw a cow?** Here it says that he's reading
+  the tracks as soon as he loses sight of the herd, though he ignores them until he gets there.
+- **Does it have to be playable without color?** Here only color shows which cells are lit, so under
+  NO_COLOR the player can't see where the prints count.
 - **Does time pass by itself?** The brief doesn't say. A terminal can't tell when a key is released,
   so here each key is one beat of the night, and nothing moves between keys.
 - **Can Apollo take cattle out of the cave?** Here he can't. The tracks buy the time to get them in.
@@ -35,7 +39,8 @@
 - A cow goes away from the cave only if Hermes is within two steps, or if it stumbles or is stepping
   around him. One that's chased that way goes at half speed.
 - A backing cow steps every other beat, and one step in four goes sideways.
-- A call carries twelve steps, and moves only the cows that aren't two steps ahead of Hermes.
+- A call carries twelve steps, and moves only the cows that aren't two steps ahead of Hermes. They
+  take the shortest way around him, and wait if another cow is in it.
 - Apollo scores a pass by its six lit cells: one for each print that leads away, less one for each
   that points back. A tie goes to the first pass clockwise from north.
 - A fork has a sign only while he has more than one new way to choose from there, and not if he'll run
@@ -43,9 +48,11 @@
 - A clearing counts as searched once he steps into it, unless a cow draws him back out while it still
   has a new way.
 - With no new way left he retraces his steps, and once he has been everywhere he starts again.
-- He sees a cow within six steps, if the rectangle between them has no cliff. He ignores Hermes.
+- He sees a cow within six steps, if the rectangle between them has no cliff. He ignores Hermes,
+  and covers him on the board if they share a cell.
 - He stops for ten beats at a dead end, and for three after catching a cow, and sees nothing then.
 - Dawn comes after 200 beats, and a cow that's still out doesn't count as hidden.
-- On the last map, a wrong turn is each time that he left the shortest road to the cave.
+- On the last map, a wrong turn is each time that he left the shortest road to the cave. If he left it
+  twice at one spot, only the later number shows.
 - Any night can be chosen from the rules page. The best counts last until the program ends.
 - In a terminal smaller than 80 by 24, the game waits and asks for more room.

@@ -19,7 +19,8 @@ It needs a UTF-8 terminal of at least 80 by 24. Time passes only when you press 
 | `c` | Call the cows that you've overtaken, so that they go past you |
 | `r`, `?`, `q` | Restart the night, read the rules or choose a night, quit |
 
-The gold `☼` sign at a fork shows which way Apollo will go if the prints stay as they are.
+The gold `☼` sign at a fork shows which way Apollo will go if the prints stay as they are, and he
+sees no cow.
 
 ## What's proved
 These hold for any map and any keys. They don't show that the game can't stop with a panic.
@@ -53,8 +54,11 @@ These hold for any map and any keys. They don't show that the game can't stop wi
   to one gait. A player that looks ahead for the quickest drive can't hide a whole herd with one gait
   either, and no herd is fast enough to beat Apollo to the cave if he keeps to the road. This doesn't
   mean that only turning can win: NOTES.md has keys that win two nights without it.
-- Each sign shows the way that Apollo then goes, on every map and over random prints.
+- Each sign shows the way that Apollo then goes, and he has been everywhere before he starts his search
+  again. Both are tried on every map, over random prints and after random chases.
 - The board and the last map are compared with the night, cell by cell.
-- How cows behave, the other screens and every key.
+- How cows behave, and that they move at all. A call gets a lone cow past Hermes wherever he stands,
+  unless he has it boxed in.
+- The other screens and every key.
 - The maps in src/maps have the shape that Apollo's walking relies on, which src/trail.stet describes.
   That he can reach his goal is also checked at each step as the game runs.
