@@ -1,24 +1,10 @@
 # Notes
 
 ## Open questions about the spec
-- **Rule 7 is still false against near-perfect play. Should the game change to stop that?** A trotting
-  cow that's chased the wrong way through a pass leaves prints that point back, and Apollo believes
-  them, as the brief says he must. So these keys hide the whole herd and never turn it:
-  - Night 1: `dddddddzsdzddssdadwccdsasaassaasssdddddddddddddwwwwwdwwddwddddddzsddsdsssddsw`
-  - Night 4: `wwwwdwwzdddddddccdasdccaddddddddddddddddddasssdddddddddwdwwwwwwwwwaaawswwww`
-
-  A head start short enough to stop them leaves too little time for ordinary play. It would take
-  narrower passes, or cows that can't be chased away from the cave, so the game is left as it is. A
-  very wide search that knew each stumble in advance also once won night 5 backward all the way.
 - **Should the screen say when he's running to where he last saw a cow?** Here it says that he's reading
   the tracks as soon as he loses sight of the herd, though he ignores them until he gets there.
 - **Does it have to be playable without color?** Here only color shows which cells are lit, so under
   NO_COLOR the player can't see where the prints count.
-- **Does time pass by itself?** The brief doesn't say. A terminal can't tell when a key is released,
-  so here each key is one beat of the night, and nothing moves between keys.
-- **Can Apollo take cattle out of the cave?** Here he can't. The tracks buy the time to get them in.
-- **Does he forget the herd when he loses sight of it?** Here he runs to where he last saw a cow, and
-  then goes back to reading prints.
 
 ## What must always hold
 1. **Apollo doesn't cheat.** Until he sees a cow, he picks his way only from the prints and from
@@ -29,15 +15,18 @@
 4. **The count is honest.** No cow is lost or counted twice, and a hidden cow stays hidden.
 5. **Nobody walks through a cliff,** and no two cows stand in one place.
 6. **Every night ends,** by dawn at the latest, with a map of the way that Apollo really walked.
-7. **Every night can be won,** and turning the herd at the right places does better than never
-   turning it, or than walking it backward all the way.
+7. **Every night can be won.** A player who just follows the herd toward the cave does better by
+   turning it at the right forks than by keeping either gait all night.
 
 ## Other rules that a player would notice
+- Time passes only on a key.
 - Turning the herd takes no time, and nor does walking into a cliff. Walking into a cow takes a beat.
 - A cow leaves its print as it steps out of a cell. Hermes and Apollo leave none.
 - Cows run when Hermes is within five steps, or three on grass, or when a running cow touches them.
 - A cow goes away from the cave only if Hermes is within two steps, or if it stumbles or is stepping
   around him. One that's chased that way goes at half speed.
+- Chasing a trotting cow back through a pass, to leave a false trail, is a fair trick. It can win a
+  night on which the herd is never turned.
 - A backing cow steps every other beat, and one step in four goes sideways.
 - A call carries twelve steps, and moves only the cows that aren't two steps ahead of Hermes. They
   take the shortest way around him, and wait if another cow is in it.
@@ -50,6 +39,8 @@
 - With no new way left he retraces his steps, and once he has been everywhere he starts again.
 - He sees a cow within six steps, if the rectangle between them has no cliff. He ignores Hermes,
   and covers him on the board if they share a cell.
+- When he loses sight of the herd, he runs to where he last saw a cow, and then goes back to the prints.
+- Cattle in the cave are safe from him.
 - He stops for ten beats at a dead end, and for three after catching a cow, and sees nothing then.
 - Dawn comes after 200 beats, and a cow that's still out doesn't count as hidden.
 - On the last map, a wrong turn is each time that he left the shortest road to the cave. If he left it

@@ -53,7 +53,7 @@ These hold for any map and any keys. They don't show that the game can't stop wi
   cow, can hide the whole herd by turning it at the right forks, and loses at least two cows if it keeps
   to one gait. A player that looks ahead for the quickest drive can't hide a whole herd with one gait
   either, and no herd is fast enough to beat Apollo to the cave if he keeps to the road. This doesn't
-  mean that only turning can win: NOTES.md has keys that win two nights without it.
+  mean that only turning can win: a false trail left at a trot is fair, and one test wins night 1 so.
 - Each sign shows the way that Apollo then goes, and he has been everywhere before he starts his search
   again. Both are tried on every map, over random prints and after random chases.
 - The board and the last map are compared with the night, cell by cell.

@@ -94,7 +94,7 @@ fn scores(chapter: Chapter, plan: Plan, gap: Int) -> List<Int> {
   )
 }
 
-test "every night can be won by turning at the right forks, but not by one gait alone" {
+test "a player who follows the herd can win by turning it at the right forks, but not with one gait" {
   (chapter, gap) = (each(Chapter.all), each(1, 2))
   herd = chapter.begin(0).herd.cows.size
   (cunning, trotting, backing) = (

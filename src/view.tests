@@ -171,6 +171,11 @@ test "a night that's won shows the whole herd hidden, and so does the rules page
   expect page(app).text().contains("The Pastures of Pieria     hid 5")
 }
 
+test "a false trail left at a trot can win a night on which the herd is never turned" {
+  keys = "dddddddzsdzddssdadwccdsasaassaasssdddddddddddddwwwwwdwwddwddddddzsddsdsssddsw"
+  expect screen_after(keys).contains("You hid 5 of 5 cattle.")
+}
+
 test "each night can be drawn at every beat of a chase" {
   set_time_limit(120s)
   var app = App.new(1), seen_chasing = false
