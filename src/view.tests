@@ -104,6 +104,24 @@ test "it doesn't say to call a cow that's out of earshot" {
   expect screen.contains("A cow is behind you") and not screen.contains("press c")
 }
 
+test "it says that Apollo runs after a glimpse, between losing sight of a cow and catching it" {
+  (waits, line) = each(
+    ("zz", "Apollo is reading the tracks."),
+    ("zzz", "Apollo has seen the herd!"),
+    ("zzzz", "Apollo runs after a glimpse."),
+    ("zzzzz", "Apollo has caught a cow!"),
+  )
+  expect screen_after("?5waassswaaaaaazaaaaaadddddwdd{waits}").contains(line)
+}
+
+test "the line about a glimpse leaves the moon's track whole" {
+  screen = screen_after("?4awwzwwzwwdddddddssssswdddddzzzzdddddddddddddd")
+
+  // A cell is two columns wide, and the board is below the heading.
+  expect place_of(screen, "☼A") == (28 * 2, 14 + 1)
+  expect screen.contains("Apollo runs after a glimpse.  ···☾············· dawn")
+}
+
 test "a fork shows which way Apollo will go" { expect screen_after("").contains("☼↑") }
 
 test "a small terminal is asked to grow" {
