@@ -1,4 +1,7 @@
 import ./chart
+import ./palette
+import ./status
+import ./story { Chapter }
 
 // A night on which Apollo never comes.
 fn night_on(drawing: Str, seed: u64 = 1) -> Night {
@@ -185,6 +188,38 @@ test "his stop at a dead end is as long when a cow that he can't see has been hi
   expect night.herd.count(:hidden) == 1 and night.apollo.journey.size == 6
   night.play(:wait)
   expect night.apollo.at == Cell { x: 4, y: 2 }
+}
+
+// He seldom loses sight of a cow in play, so here one turns up somewhere new before each stride.
+test "the screen says that he's tracking just when he isn't on his way to where he saw a cow" (
+  chapter: Chapter,
+  seed: u64,
+) {
+  var night = chapter.begin(seed), rng = random.new(seed), spot: Cell? = none
+  cells = night.land.floor.keys().filter(cell => cell != night.hermes and not night.cave.has(cell))
+  for _ in 0..300 {
+    night.herd = Herd.new([cells[rng.below(cells.size)]], facing: :east)
+    seen = night.sighting()
+    night.move_apollo()
+    is_caught = night.herd.count(:reclaimed) == 1
+    if not is_caught { spot = seen else spot }
+    if spot == night.apollo.at { spot = none }
+
+    expected = if is_caught {
+      ("Apollo has caught a cow!", palette.alarm)
+    } else if seen is not none {
+      ("Apollo has seen the herd!", palette.alarm)
+    } else if trail.is_dead_end(night.land, night.apollo.at) {
+      ("Apollo hunts in a dead end.", palette.apollo)
+    } else if spot is not none {
+      ("Apollo runs after a glimpse.", palette.alarm)
+    } else {
+      ("Apollo is reading the tracks.", palette.apollo)
+    }
+
+    line = status.pursuit(night)
+    expect (line.text, line.style.color) == expected
+  }
 }
 
 test "turning the herd takes no time" {
