@@ -1,8 +1,6 @@
 # Notes
 
 ## Open questions about the spec
-- **Should the screen say when he's running to where he last saw a cow?** Here it says that he's reading
-  the tracks as soon as he loses sight of the herd, though he ignores them until he gets there.
 - **Does it have to be playable without color?** Here only color shows which cells are lit, so under
   NO_COLOR the player can't see where the prints count.
 
@@ -17,6 +15,7 @@
 6. **Every night ends,** by dawn at the latest, with a map of the way that Apollo really walked.
 7. **Every night can be won.** A player who just follows the herd toward the cave does better by
    turning it at the right forks than by keeping either gait all night.
+8. **The screen never says that Apollo is reading the tracks** while he's running to where he saw a cow.
 
 ## Other rules that a player would notice
 - Time passes only on a key.
@@ -40,6 +39,8 @@
 - He sees a cow within six steps, if the rectangle between them has no cliff. He ignores Hermes,
   and covers him on the board if they share a cell.
 - When he loses sight of the herd, he runs to where he last saw a cow, and then goes back to the prints.
+  Until he gets there, the screen says that he "runs after a glimpse", in the color of a chase, unless
+  he has just seen the herd, has caught a cow or is hunting in a dead end.
 - Cattle in the cave are safe from him.
 - He stops for ten beats at a dead end, and for three after catching a cow, and sees nothing then.
 - Dawn comes after 200 beats, and a cow that's still out doesn't count as hidden.

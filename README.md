@@ -30,6 +30,8 @@ These hold for any map and any keys. They don't show that the game can't stop wi
 - When he looks, he sees the nearest loose cow that's within six steps and has no cliff in the
   rectangle between them, in any direction, and nothing else. He then steps nearer to it, or takes it
   back if it's beside him. That he looks before each step, and his pace in a chase, are only tested.
+- From a step that he takes toward a cow until he gets to where he saw it, the line about him is never
+  "Apollo is reading the tracks." What it says instead, and drawing it, are only tested.
 - At a fork he picks an unsearched pass whose six cells score highest, with one for each print that
   leads on and less one for each that points back. He steps that way, and keeps on for the next
   clearing unless he sees a cow. He never picks a pass where prints point back and none lead on, while

@@ -14,7 +14,11 @@ pub type Apollo {
   searched: Set<Cell>,
   // The center of a clearing, or the place where he last saw a cow.
   goal: Cell,
+  // Whether he's on his way to where he last saw a cow, and so is paying no heed to the prints.
+  pub readonly is_after_cow: Bool = false,
 }
+  claim if @is_after_cow { @at != @goal }
+
   // **The journey is a real walk,** with no jumps, and it ends where he stands.
   claim @journey.last() == some(@at)
   claim every i in 1..@journey.size { are_neighbors(@journey[i - 1], @journey[i]) }
@@ -76,6 +80,10 @@ pub fn Apollo.step(edit self, land: Land, seen: Cell?) {
   claim if seen is some(cow) { @goal == cow }
   claim @at.distance_to(@goal) < (old @at).distance_to(@goal)
 
+  // **He's after a cow from when he sees it until he gets to where it was,** and at no other time.
+  claim if seen is some(cow) { @is_after_cow == (@at != cow) }
+  claim if seen is none { @is_after_cow == (old @is_after_cow and @at != old @goal) }
+
   if seen is some(cow) { @goal = cow } else if @at == @goal { @pick_goal(land) }
 
   // He never needs to go around anything: his goal is in sight, or it's along a straight lane.
@@ -88,6 +96,7 @@ pub fn Apollo.step(edit self, land: Land, seen: Cell?) {
   @remember(land, trail.clearing_of(next))
   @at = next
   @journey.push(next)
+  @is_after_cow = (seen is not none or @is_after_cow) and next != @goal
 }
 
 // Brings his route up to the clearing that he's stepping into. If a cow has drawn him back out of
@@ -107,6 +116,7 @@ pub fn Apollo.has_run_out(self, land: Land) -> Bool {
 }
 
 fn Apollo.pick_goal(edit self, land: Land) {
+  proved require @at == @goal
   claim @at == old @at and @journey == old @journey
 
   clearing = trail.clearing_of(@at)

@@ -35,9 +35,14 @@ pub fn gait(night: Night) -> Run {
 }
 
 pub fn pursuit(night: Night) -> Run {
+  // **The player is never told that a chase is off while it's on.**
+  claim if night.apollo.is_after_cow { result.text != "Apollo is reading the tracks." }
+
   match night.activity {
     :waiting if not night.is_pursued() =>
       words("Apollo sets out in {night.hours.pursuit - night.beat}.", palette.faint)
+    :waiting | :tracking if night.apollo.is_after_cow =>
+      words("Apollo runs after a glimpse.", palette.alarm, bold: true)
     :waiting | :tracking => words("Apollo is reading the tracks.", palette.apollo)
     :rummaging => words("Apollo hunts in a dead end.", palette.apollo)
     :chasing => words("Apollo has seen the herd!", palette.alarm, bold: true)
