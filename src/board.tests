@@ -49,12 +49,76 @@ fn expect_true_board(night: Night) {
   }
 }
 
-test "the board shows every figure, sign and print where it is, and the way it points" {
-  var night = each(Chapter.all).begin(1)
-  plan = each(drover.Plan.nowhere, drover.Plan.everywhere)
+// The night at every tenth beat, as a simple player drives the herd.
+fn moments(chapter: Chapter, plan: drover.Plan) -> List<Night> {
+  var night = chapter.begin(1), nights = List<Night>()
   while not night.is_over() {
-    if night.beat % 10 == 0 { expect_true_board(night) }
+    if night.beat % 10 == 0 { nights.push(night) }
     night.play(drover.next_action(night, plan))
+  }
+
+  nights
+}
+
+test "the board shows every figure, sign and print where it is, and the way it points" {
+  nights = moments(each(Chapter.all), each(drover.Plan.nowhere, drover.Plan.everywhere))
+  for night in nights { expect_true_board(night) }
+}
+
+// The cells where a print would sway Apollo at a fork, if they were all sand. This asks his own
+// reading, and not the board's list.
+fn cells_he_reads(ground: Land) -> Set<Cell> {
+  var cells = Set<Cell>()
+  for fork in trail.forks(ground) {
+    for way in trail.passes(ground, fork) {
+      var sand = Land.new(Map.of(ground.floor.keys(), cell => (cell, Ground.sand)))
+      for cell, _ in ground.floor {
+        before = trail.reading(sand, fork, way)
+        sand.stamp(cell, way)
+        if trail.reading(sand, fork, way) != before { _ = cells.add(cell) }
+      }
+    }
+  }
+
+  cells
+}
+
+// How a cell is drawn, with the style of each of its two columns.
+data Look { cell: Cell, glyph: Text, styles: List<Style> }
+
+// Every cell of the drawn board that no figure covers.
+fn uncovered(night: Night) -> List<Look> {
+  var frame = Frame.new((columns, rows))
+  draw(edit frame, night)
+  lines = frame.text().lines().map(line => line.char_list())
+  styles = frame.runs().map(row => row.flat_map(run => run.text.char_list().map(_ => run.style)))
+  List
+    .filled_by(40 * 20, i => Cell { x: i % 40, y: i / 40 })
+    .filter(cell => cell != night.hermes and not night.herd.has_cow_at(cell))
+    .filter(cell => cell != night.apollo.at or not night.is_pursued())
+    .map(cell => Look {
+      cell,
+      glyph: glyph_at(lines, cell),
+      styles: copy styles[cell.y][cell.x * 2..cell.x * 2 + 2],
+    })
+}
+
+test "the drawn board has a lit color in just the cells whose prints Apollo reads" {
+  nights = moments(each(Chapter.all), each(drover.Plan.nowhere, drover.Plan.everywhere))
+  read = cells_he_reads(nights[0].land)
+  for night in nights {
+    var lit_colors = Set<Color>(), other_colors = Set<Color>()
+    for look in uncovered(night) {
+      colors = look.styles.map(style => style.background)
+      if read.has(look.cell) {
+        expect colors.all(color => color == palette.ground(night.land.ground_at(look.cell), true))
+        lit_colors.extend(colors)
+      } else {
+        other_colors.extend(colors)
+      }
+    }
+
+    expect not lit_colors.is_empty() and not lit_colors.has_any(other_colors)
   }
 }
 
