@@ -2,6 +2,7 @@
 import sockets { FakeSignals }
 import system { FakeEnv, FakeLog, FakeStdin, FakeStdout }
 import unix { FakeTerminal }
+import extra/tui
 
 with Env = FakeEnv.new(),
   Log = FakeLog.new(),
@@ -35,4 +36,29 @@ test "the terminal is put back after SIGTERM" {
 test "it says so if there's no terminal" {
   Terminal.attached = false
   expect main() == 1 and Log.lines.any(line => line.contains("can't use the terminal"))
+}
+
+// The characters on the screen under NO_COLOR, once these keys have been typed.
+fn screen_without_color(keys: Str) -> List<List<Char>> {
+  run_as_written()
+  Env.vars["NO_COLOR"] = "1"
+  Stdin.after(1s, keys)
+  Stdin.after(2s, "q")
+  expect main() == 0
+
+  // This stops short of the code that puts the shell's screen back.
+  var pane = tui.Pane.new(80, 24, 0)
+  _ = pane.push(Stdout.out.cut_bytes("\x1b[?1049l").0)
+  pane.frame(0).text().lines().map(line => line.char_list())
+}
+
+// A cell of the map is two columns wide, and the board is below the heading.
+fn glyph_at(screen: [List<Char>], x: Int, y: Int) -> Text {
+  "{screen[y + 1][x * 2]}{screen[y + 1][x * 2 + 1]}"
+}
+
+test "without color, a print in a lit cell can be told from one that isn't" {
+  screen = screen_without_color("1ddddddd")
+  (lit, unlit) = (glyph_at(screen, 9, 6), glyph_at(screen, 8, 6))
+  expect lit.contains("→") and unlit.contains("→") and lit != unlit
 }
