@@ -122,6 +122,29 @@ test "the drawn board has a lit color in just the cells whose prints Apollo read
   }
 }
 
+test "a lit cell's characters are like no unlit cell's, and still show its print and any rock" {
+  var lit_glyphs = Set<Text>(), other_glyphs = Set<Text>()
+  for chapter in Chapter.all {
+    nights = moments(chapter, :nowhere) + moments(chapter, :everywhere)
+    read = cells_he_reads(nights[0].land)
+    for night in nights {
+      for look in uncovered(night) {
+        if not read.has(look.cell) {
+          _ = other_glyphs.add(look.glyph)
+          continue
+        }
+
+        _ = lit_glyphs.add(look.glyph)
+        print = night.land.print_at(look.cell)
+        expect Heading.all.all(way => look.glyph.contains(arrows[Int(way)]) == (print == way))
+        expect look.glyph.contains("=") == (night.land.ground_at(look.cell) == :rock)
+      }
+    }
+  }
+
+  expect lit_glyphs.intersection(other_glyphs).keys() == []
+}
+
 test "the lit cells are just the six on the border of each of a fork's passes" {
   lit = fork_passes(Chapter.pieria.begin(1).land)
   expect lit.size == 6 * (6 * 3 - 3)
