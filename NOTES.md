@@ -1,8 +1,7 @@
 # Notes
 
 ## Open questions about the spec
-- **Does it have to be playable without color?** Here only color shows which cells are lit, so under
-  NO_COLOR the player can't see where the prints count.
+None.
 
 ## What must always hold
 1. **Apollo doesn't cheat.** Until he sees a cow, he picks his way only from the prints and from
@@ -16,6 +15,8 @@
 7. **Every night can be won.** A player who just follows the herd toward the cave does better by
    turning it at the right forks than by keeping either gait all night.
 8. **The screen never says that Apollo is reading the tracks** while he's running to where he saw a cow.
+9. **It's playable without color.** With or without it, the cells that show as lit are just those whose
+   prints he reads at a fork.
 
 ## Other rules that a player would notice
 - Time passes only on a key.
@@ -31,6 +32,8 @@
   take the shortest way around him, and wait if another cow is in it.
 - Apollo scores a pass by its six lit cells: one for each print that leads away, less one for each
   that points back. A tie goes to the first pass clockwise from north.
+- A lit cell that no figure covers shows its print, or else its ground, beside the lit mark. The last map
+  has no such marks.
 - A fork has a sign only while he has more than one new way to choose from there, and not if he'll run
   across it to where he last saw a cow.
 - A clearing counts as searched once he steps into it, unless a cow draws him back out while it still

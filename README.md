@@ -19,8 +19,9 @@ It needs a UTF-8 terminal of at least 80 by 24. Time passes only when you press 
 | `c` | Call the cows that you've overtaken, so that they go past you |
 | `r`, `?`, `q` | Restart the night, read the rules or choose a night, quit |
 
-The gold `☼` sign at a fork shows which way Apollo will go if the prints stay as they are, and he
-sees no cow.
+At a fork, Apollo reads only the prints in the lit cells. Each is marked with a `:`, so the game can be
+played without color. The gold `☼` sign there shows which way he'll go if the prints stay as they
+are, and he sees no cow.
 
 ## What's proved
 These hold for any map and any keys. They don't show that the game can't stop with a panic.
@@ -58,7 +59,8 @@ These hold for any map and any keys. They don't show that the game can't stop wi
   mean that only turning can win: a false trail left at a trot is fair, and one test wins night 1 so.
 - Each sign shows the way that Apollo then goes, and he has been everywhere before he starts his search
   again. Both are tried on every map, over random prints and after random chases.
-- The board and the last map are compared with the night, cell by cell.
+- The board and the last map are compared with the night, cell by cell. The lit color and the lit mark
+  are looked for in just the cells whose prints can sway Apollo at a fork, on every map.
 - How cows behave, and that they move at all. A call gets a lone cow past Hermes wherever he stands,
   unless he has it boxed in.
 - The other screens and every key.

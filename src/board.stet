@@ -14,6 +14,9 @@ pub const hermes_glyph = "}H"
 pub const apollo_glyph = "☼A"
 pub const cave_glyph = "∩∩"
 
+// This takes the second column of a lit cell, and leaves the first for its print or its ground.
+const lit_mark = ":"
+
 pub fn draw(edit frame: Frame, night: Night) {
   draw_land(edit frame, night, is_faded: false)
   sign = Style { color: palette.apollo, background: palette.ink, bold: true }
@@ -32,20 +35,20 @@ pub fn draw_land(edit frame: Frame, night: Night, is_faded: Bool) {
     for x in 0..land.width {
       cell = Cell { x, y }
       ground = night.land.ground_at(cell)
-      background = if is_faded {
-        palette.faded(ground)
-      } else {
-        palette.ground(ground, lit.has(cell))
-      }
+      shows_lit = lit.has(cell) and not is_faded
+      background = if is_faded { palette.faded(ground) } else { palette.ground(ground, shows_lit) }
 
       // A faded map keeps only the prints that Apollo reads.
       if night.land.print_at(cell) is some(facing) and (lit.has(cell) or not is_faded) {
         style = Style { color: print_color(night, cell, facing), background, bold: lit.has(cell) }
         put(edit frame, cell, "{arrow(facing)} ", style)
       } else {
-        glyph = if is_faded and ground != :cliff { "  " } else { texture(ground, cell) }
+        bare = if shows_lit { lit_texture(ground) } else { texture(ground, cell) }
+        glyph = if is_faded and ground != :cliff { "  " } else { bare }
         put(edit frame, cell, glyph, Style { color: palette.texture(ground), background })
       }
+
+      if shows_lit { frame.put(x * 2 + 1, y, lit_mark, lit_mark_style(ground)) }
     }
   }
 
@@ -71,8 +74,14 @@ pub fn figure(color: Color) -> Style { Style { color: palette.ink, background: c
 
 // A sample of the ground, for the legend.
 pub fn swatch(ground: Ground) -> Run {
-  style = Style { color: palette.texture(ground), background: palette.ground(ground, true) }
+  style = Style { color: palette.texture(ground), background: palette.ground(ground, false) }
   Run { text: texture(ground, Cell { x: 1, y: 0 }), style }
+}
+
+pub fn lit_swatch() -> Run { Run { text: " {lit_mark}", style: lit_mark_style(:sand) } }
+
+fn lit_mark_style(ground: Ground) -> Style {
+  Style { color: palette.lit_mark, background: palette.ground(ground, true) }
 }
 
 // The cells whose prints Apollo reads at a fork.
@@ -119,4 +128,12 @@ fn texture(ground: Ground, cell: Cell) -> Str {
     :grass => ["\" ", " ,", "' "][grain]
     :rock => ["= ", " =", "=="][grain]
   }
+}
+
+// A lit cell has one column for its ground, so that can't be scattered.
+table lit_texture(ground: Ground) -> Str {
+  :cliff => "░"
+  :sand  => " "
+  :grass => ","
+  :rock  => "="
 }

@@ -1,3 +1,4 @@
+import colors
 import ./drover
 import ./story { Chapter }
 
@@ -10,8 +11,8 @@ fn glyph_at(lines: [List<Char>], cell: Cell) -> Text {
 const arrows = ["↑", "→", "↓", "←"]
 const cows = ["Ω▲", "Ω►", "Ω▼", "◄Ω"]
 
-// What a player has to see in a cell, or none for bare ground.
-fn expected_glyph(night: Night, signs: Map<Cell, Heading>, cell: Cell) -> Text? {
+// What a player has to see in a cell, or none for bare ground that isn't lit.
+fn expected_glyph(night: Night, signs: Map<Cell, Heading>, cell: Cell, is_lit: Bool) -> Text? {
   if night.beat >= night.hours.pursuit and cell == night.apollo.at { return "☼A" }
   if cell == night.hermes { return "}H" }
   if night.herd.cows.first_where(cow => cow.fate == :loose and cow.at == cell) is some(cow) {
@@ -20,12 +21,20 @@ fn expected_glyph(night: Night, signs: Map<Cell, Heading>, cell: Cell) -> Text? 
 
   if signs.get(cell) is some(way) { return "☼{arrows[Int(way)]}" }
   if night.cave.has(cell) { return "∩∩" }
-  if night.land.prints.get(cell) is some(facing) { return "{arrows[Int(facing)]} " }
-  if not night.land.floor.has(cell) { return "░░" }
-  none
+  if night.land.prints.get(cell) is some(facing) {
+    return "{arrows[Int(facing)]}{if is_lit { ":" } else { " " }}"
+  }
+
+  match night.land.floor.get(cell) {
+    none => "░░"
+    some(:sand) if is_lit => " :"
+    some(:grass) if is_lit => ",:"
+    some(:rock) if is_lit => "=:"
+    else => none
+  }
 }
 
-fn expect_true_board(night: Night) {
+fn expect_true_board(night: Night, read: Set<Cell>) {
   var frame = Frame.new((columns, rows))
   draw(edit frame, night)
   lines = frame.text().lines().map(line => line.pad_end(columns).char_list())
@@ -34,7 +43,7 @@ fn expect_true_board(night: Night) {
     for x in 0..40 {
       cell = Cell { x, y }
       glyph = glyph_at(lines, cell)
-      if expected_glyph(night, signs, cell) is some(expected) {
+      if expected_glyph(night, signs, cell, read.has(cell)) is some(expected) {
         expect glyph == expected
       } else {
         marks = match night.land.ground_at(cell) {
@@ -60,9 +69,10 @@ fn moments(chapter: Chapter, plan: drover.Plan) -> List<Night> {
   nights
 }
 
-test "the board shows every figure, sign and print where it is, and the way it points" {
+test "the board shows every figure, sign, print and lit mark where it is, and the way it points" {
   nights = moments(each(Chapter.all), each(drover.Plan.nowhere, drover.Plan.everywhere))
-  for night in nights { expect_true_board(night) }
+  read = cells_he_reads(nights[0].land)
+  for night in nights { expect_true_board(night, read) }
 }
 
 // The cells where a print would sway Apollo at a fork, if they were all sand. This asks his own
@@ -109,12 +119,14 @@ test "the drawn board has a lit color in just the cells whose prints Apollo read
   for night in nights {
     var lit_colors = Set<Color>(), other_colors = Set<Color>()
     for look in uncovered(night) {
-      colors = look.styles.map(style => style.background)
+      backgrounds = look.styles.map(style => style.background)
       if read.has(look.cell) {
-        expect colors.all(color => color == palette.ground(night.land.ground_at(look.cell), true))
-        lit_colors.extend(colors)
+        expect backgrounds.all(
+          color => color == palette.ground(night.land.ground_at(look.cell), true)
+        )
+        lit_colors.extend(backgrounds)
       } else {
-        other_colors.extend(colors)
+        other_colors.extend(backgrounds)
       }
     }
 
@@ -143,6 +155,20 @@ test "a lit cell's characters are like no unlit cell's, and still show its print
   }
 
   expect lit_glyphs.intersection(other_glyphs).keys() == []
+}
+
+test "the lit mark is never bold, and can be seen on its ground however few colors there are" {
+  support = each(colors.ColorSupport.ansi16, colors.ColorSupport.ansi256)
+  nights = moments(each(Chapter.all), :nowhere)
+  for look in uncovered(nights[nights.size - 1]).filter(look => look.glyph.ends_with(":")) {
+    style = look.styles[1]
+    expect not style.bold and rounded(style.color, support) != rounded(style.background, support)
+  }
+}
+
+// The codes that a terminal is sent for a color.
+fn rounded(color: Color, support: colors.ColorSupport) -> Text {
+  tui.format_runs([Run { text: "x", style: Style { color } }], support)
 }
 
 test "the lit cells are just the six on the border of each of a fork's passes" {

@@ -24,6 +24,11 @@ test "the map marks his wrong turn and both of the dead ends that it led to" {
   expect text_of(count_line(night)).starts_with("You hid 5 of 5 cattle. \"Cattle?")
 }
 
+test "the map doesn't mark the lit cells" {
+  night = fooled_once()
+  expect not map_of(night, night.apollo.journey.size).contains(":")
+}
+
 test "a map that's partly traced stops where he had got to" {
   map = map_of(fooled_once(), 4)
   expect map.contains("╺━━━━━☼A") and not map.contains("??") and not map.contains("1")

@@ -59,6 +59,25 @@ fn glyph_at(screen: [List<Char>], x: Int, y: Int) -> Text {
 
 test "without color, a print in a lit cell can be told from one that isn't" {
   screen = screen_without_color("1ddddddd")
-  (lit, unlit) = (glyph_at(screen, 9, 6), glyph_at(screen, 8, 6))
-  expect lit.contains("→") and unlit.contains("→") and lit != unlit
+  expect glyph_at(screen, 9, 6) == "→:" and glyph_at(screen, 8, 6) == "→ "
+}
+
+fn lit_glyphs(screen: [List<Char>]) -> List<Text> {
+  List.filled_by(40 * 20, i => glyph_at(screen, i % 40, i / 40)).filter(glyph => glyph.has(':'))
+}
+
+test "without color, the first night opens with 90 cells marked as lit" {
+  screen = screen_without_color("1")
+  expect lit_glyphs(screen).size == 90 and not glyph_at(screen, 12, 6).has(':')
+  expect [11, 12, 13].all(x => [4, 5].all(y => glyph_at(screen, x, y).has(':')))
+}
+
+test "without color, lit rock can be told from lit sand" {
+  lit = lit_glyphs(screen_without_color("3"))
+  expect lit.size == 84
+  expect lit.count(glyph => glyph == "=:") == 24 and lit.count(glyph => glyph == " :") == 60
+}
+
+test "without color, the legend has the lit mark" {
+  expect screen_without_color("")[21].map(mark => "{mark}").join("").starts_with("  : lit, ")
 }

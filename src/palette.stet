@@ -13,6 +13,10 @@ pub const apollo: Color = :rgb(255, 205, 50)
 pub const trotting: Color = :rgb(245, 240, 228)
 pub const backing: Color = :rgb(255, 160, 215)
 
+// Dimmer than a print. A terminal with 16 colors rounds the lit ground, the unlit and their texture
+// to one color, so this has to round to another.
+pub const lit_mark: Color = :rgb(185, 180, 170)
+
 // The passes beside a fork are lit, since their prints are the ones that matter. These shades
 // still read as sand and grass when a terminal rounds them to its 256 colors.
 pub table ground(kind: Ground, is_lit: Bool) -> Color {

@@ -40,6 +40,7 @@ fn legend() -> List<(Run, Text)> {
     (board.swatch(:sand), "sand takes prints"),
     (board.swatch(:grass), "grass does too, and cows dawdle"),
     (board.swatch(:rock), "rock takes none"),
+    (board.lit_swatch(), "lit, so he reads the prints here"),
   ]
 }
 
