@@ -20,6 +20,14 @@ test "q quits, and the terminal is put back" {
   expect Stdout.out.contains("Night 1")
 }
 
+test "a capital Q quits too, even in a terminal that's too small" {
+  run_as_written()
+  Terminal.columns = each(80, 60)
+  Stdin.after(1s, "1DDDRQ")
+  Stdin.after(2s, "\x03")  // If the Q were lost, this would end it with another status.
+  expect main() == 0
+}
+
 test "Ctrl-C isn't a success" {
   run_as_written()
   Stdin.after(1s, "\x03")

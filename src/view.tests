@@ -74,6 +74,12 @@ test "q quits from every page" {
   expect session.has_quit()
 }
 
+test "with Caps Lock on, D walks and R restarts" {
+  expect screen_after("DDD") == screen_after("ddd")
+  expect screen_after("DDD").contains("Apollo sets out in 31.")
+  expect screen_after("DDDR").contains("Apollo sets out in 34.")
+}
+
 test "r begins the chosen night again, even from its ending, and escape closes the rules" {
   expect screen_after("?3dd r") == screen_after("?3")
   expect screen_after("?3{"z".repeat(70)}").contains("You hid")
