@@ -80,6 +80,31 @@ test "with Caps Lock on, D walks and R restarts" {
   expect screen_after("DDDR").contains("Apollo sets out in 34.")
 }
 
+// What's on the screen after a key, once the terminal is large enough, and whether the game has
+// quit.
+fn outcome(take app: App, size: (Int, Int), key: Char) -> (Text, Bool) {
+  var session = ui.Session.new(size)
+  _ = render(edit session, edit app)
+  session.send_keys("{key}")
+  _ = render(edit session, edit app)
+  (page(app).text(), session.has_quit())
+}
+
+test "every letter does the same in either case, on every page and in a terminal of any size" {
+  (shown, size) = (each(Page.all), each((80, 24), (60, 24)))
+  var app = App.new(1)
+
+  // Hermes overtakes the backing herd, so that a call and a wait differ.
+  app.play(:turn_herd)
+  for _ in 0..16 { app.play(:walk(:east)) }
+  if shown != :rules { app.close_rules() }
+  while app.page() != shown { app.play(:wait) }
+
+  for letter in "abcdefghijklmnopqrstuvwxyz".chars {
+    expect outcome(app, size, letter.upper_ascii()) == outcome(app, size, letter)
+  }
+}
+
 test "r begins the chosen night again, even from its ending, and escape closes the rules" {
   expect screen_after("?3dd r") == screen_after("?3")
   expect screen_after("?3{"z".repeat(70)}").contains("You hid")
