@@ -50,4 +50,4 @@ None.
 - On the last map, a wrong turn is each time that he left the shortest road to the cave. If he left it
   twice at one spot, only the later number shows.
 - Any night can be chosen from the rules page. The best counts last until the program ends.
-- In a terminal smaller than 80 by 24, the game waits and asks for more room.
+- In a terminal smaller than 80 by 24, the game waits and asks for more room. `q` or `Q` still quits.

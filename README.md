@@ -9,7 +9,8 @@ so choose your forks. Each night ends with a count of the hidden cattle and a ma
     stet build
     tmp/main
 
-It needs a UTF-8 terminal of at least 80 by 24. Time passes only when you press a key.
+It needs a UTF-8 terminal of at least 80 by 24. Time passes only when you press a key. A letter does the
+same in either case.
 
 | Key | What it does |
 |-|-|

@@ -41,9 +41,9 @@ table key_help(page: Page) -> [(Str, Str)] {
 const plain = Style { color: palette.text, background: palette.sky }
 
 // This runs again after every key or timer, so change the state only inside a handler, such as
-// `if ui.is_pressed(…)` or `if ui.every(…)`.
+// `if is_pressed(…)` or `if ui.every(…)`.
 pub fn show(edit app: App) {
-  if ui.is_pressed(:char('q')) { ui.quit() }
+  if is_pressed(:char('q')) { ui.quit() }
   ui.with_size((screen_columns, screen_rows) => {
     if screen_columns < columns or screen_rows < rows {
       return ui.text("Make the terminal at least {columns} by {rows}, or press q to quit.")
@@ -57,27 +57,32 @@ pub fn show(edit app: App) {
   })
 }
 
+// A letter counts in either case, so that Caps Lock makes no difference.
+fn is_pressed(key: Key) -> Bool {
+  ui.is_pressed(key) or (key is :char(letter) and ui.is_pressed(:char(letter.upper_ascii())))
+}
+
 fn handle_events(edit app: App) {
   match app.page() {
     :rules => {
-      if ui.is_pressed(:enter) or ui.is_pressed(:escape) { app.close_rules() }
+      if is_pressed(:enter) or is_pressed(:escape) { app.close_rules() }
       for i, digit in chapter_keys.char_list() {
-        if ui.is_pressed(:char(digit)) { app.begin(Chapter.all[i]) }
+        if is_pressed(:char(digit)) { app.begin(Chapter.all[i]) }
       }
 
       return
     }
     :night => for (key, action) in action_keys {
-      if ui.is_pressed(key) { app.play(action) }
+      if is_pressed(key) { app.play(action) }
     }
     :ending => {
       if app.is_tracing() and ui.every("trace", trace_time) { app.trace_on() }
-      if ui.is_pressed(:enter) { app.go_on() }
+      if is_pressed(:enter) { app.go_on() }
     }
   }
 
-  if ui.is_pressed(:char('r')) { app.begin(app.chapter) }
-  if ui.is_pressed(:char('?')) { app.open_rules() }
+  if is_pressed(:char('r')) { app.begin(app.chapter) }
+  if is_pressed(:char('?')) { app.open_rules() }
 }
 
 fn clear(edit frame: Frame) {

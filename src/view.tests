@@ -197,7 +197,7 @@ test "any keys leave a page on the screen" (choices: List<(u8, u8)>) {
   var app = App.new(1), session = ui.Session.new((80, 24))
   _ = render(edit session, edit app)
   for (choice, times) in choices.first_items(12) {
-    events = session.active_events().filter(event => event is not :key(:char('q'), _))
+    events = session.active_events().filter(event => event is not :key(:char('q' | 'Q'), _))
     for _ in 0..=times % 16 { session.send_event(events[choice % events.size]) }
     expect render(edit session, edit app).contains("q quit")
   }
