@@ -202,9 +202,9 @@ fn Night.move_apollo(edit self) {
   // **He goes for the cow that he sees,** and takes it back if it's beside him.
   claim if (old self).sighting() is some(cow) {
     if steps_apart(cow, old @apollo.at) <= 1 {
-      not @herd.has_cow_at(cow)
+      not @herd.has_cow_at(cow) and identical(@apollo, old @apollo)
     } else {
-      steps_apart(cow, @apollo.at) < steps_apart(cow, old @apollo.at)
+      steps_apart(cow, @apollo.at) < steps_apart(cow, old @apollo.at) and @apollo.is_after_cow
     }
   }
 
