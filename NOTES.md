@@ -12,11 +12,18 @@ None.
 4. **The count is honest.** No cow is lost or counted twice, and a hidden cow stays hidden.
 5. **Nobody walks through a cliff,** and no two cows stand in one place.
 6. **Every night ends,** by dawn at the latest, with a map of the way that Apollo really walked.
-7. **Every night can be won.** A player who just follows the herd toward the cave does better by
-   turning it at the right forks than by keeping either gait all night.
+7. **Every night from 1 to 99 can be won,** and not by luck. A player who just follows the herd toward
+   the cave hides all of it in at least half of the tries by turning it at the right forks, and doesn't
+   by keeping either gait all night.
 8. **The screen never says that Apollo is reading the tracks** while he's running to where he saw a cow.
 9. **It's playable without color.** With or without it, the cells that show as lit are just those whose
    prints he reads at a fork.
+10. **The watched drive is a real win** under the player's own rules, and is the same every time.
+11. **A best count never falls, and is only ever a count that the player earned.** Watching earns nothing.
+12. **Saving loses nothing.** Two games that are open at once keep each other's counts, a kill loses no
+    earlier count, and a file that's damaged is left alone.
+13. **A night's number always gives the same land, herd and head start.** No two nights have the same
+    canyons, even mirrored, and any hint is true of its land.
 
 ## Other rules that a player would notice
 - Time passes only on a key.
@@ -49,5 +56,17 @@ None.
 - Dawn comes after 200 beats, and a cow that's still out doesn't count as hidden.
 - On the last map, a wrong turn is each time that he left the shortest road to the cave. If he left it
   twice at one spot, only the later number shows.
-- Any night can be chosen from the rules page. The best counts last until the program ends.
+- Nights 6 to 99 each have sand, grass and rock, and a road of at least 40 steps. They open within a second.
+  - Nights 6 to 29 have 5 cows and at least 2 forks on the road, and no lit cell is rock.
+  - Nights 30 to 59 have 6 cows and at least 3 forks, and the road leaves one by a pass that's all rock.
+  - Nights 60 to 99 have 8 cows and at least 4 forks, such a pass, and a loop in the canyons.
+- Any night can be chosen from the rules page, won or not. `n` takes two digits and ignores more, so `07`
+  is night 7. An empty or zero number is refused and cleared, and `q` still quits from the question.
+- Going on from night 99 leads to the rules, where enter begins night 1.
+- While watching, the advice line names the action that was just played. The last action isn't named,
+  since it brings up the last map. Reading the rules keeps the drive's place, and choosing a night ends it.
+- A night that's restarted or quit before its end earns nothing. One that ends with none hidden has a best of 0.
+- A game learns of another game's counts when it starts, and whenever the player ends a night.
+- None of a damaged file's counts are used. Counts that couldn't be saved last until the program ends, and
+  are tried again whenever the player ends a night.
 - In a terminal smaller than 80 by 24, the game waits and asks for more room. `q` or `Q` still quits.
