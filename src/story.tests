@@ -1,16 +1,12 @@
 import ./drover { Plan }
-import ./grid { Cell, Heading, right_of }
-import ./land { Land }
+import ./grid { Cell, Heading }
 import ./night { Action }
 import ./seer
+import ./shape
 import ./trail
 
 test "every map fits the screen, and all of it can be reached" {
-  night = each(Chapter.all).begin(0)
-  for cell, _ in night.land.floor {
-    expect 0 < cell.x < land.width - 1 and 0 < cell.y < land.height - 1
-    expect night.to_cave.at(cell) >= 0
-  }
+  shape.expect_reachable(each(Chapter.all).begin(0))
 }
 
 test "every night has its dawn after 200 beats" {
@@ -22,37 +18,12 @@ test "the herd begins by facing the way out of the pasture" {
   expect facings == [:east, :east, :east, :north, :west]
 }
 
-// Apollo's walking relies on this.
 test "every map is made of clearings that are joined only by passes with a straight lane" {
-  ground = each(Chapter.all).begin(0).land
-  for cell, _ in ground.floor {
-    center = trail.clearing_of(cell)
-    expect cell == center or Heading.all.any(heading => leads_toward(ground, cell, heading, center))
-    for heading in Heading.all {
-      next = cell.step(heading)
-      if ground.is_open(next) and trail.clearing_of(next) != center {
-        expect ground.is_clear_between(center, center.step(heading, trail.spacing))
-      }
-    }
-  }
-}
-
-fn leads_toward(ground: Land, cell: Cell, heading: Heading, goal: Cell) -> Bool {
-  next = cell.step(heading)
-  ground.is_open(next) and next.distance_to(goal) < cell.distance_to(goal)
+  shape.expect_straight_lanes(each(Chapter.all).begin(0).land)
 }
 
 test "no cow can leave a fork without treading where Apollo reads" {
-  ground = each(Chapter.all).begin(0).land
-  for fork in trail.forks(ground) {
-    for heading in trail.passes(ground, fork) {
-      for side in [-2, 2] {
-        expect not [2, 3].all(
-          far => ground.is_open(fork.step(heading, far).step(right_of(heading), side))
-        )
-      }
-    }
-  }
+  shape.expect_narrow_forks(each(Chapter.all).begin(0).land)
 }
 
 test "wherever Hermes stands, calling gets a cow past him, unless he has it boxed in" {
