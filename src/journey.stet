@@ -23,8 +23,8 @@ pub fn judge(night: Night) -> List<Step> {
   })
 }
 
-// The clearings on the shortest way from `start` to the cave.
-fn true_road(night: Night, start: Cell) -> Set<Cell> {
+// The clearings on the shortest way from `start` to the cave, in order.
+pub fn true_road(night: Night, start: Cell) -> Set<Cell> {
   var road = Set.of([start]), clearing = start
   while not night.cave.any(cell => trail.clearing_of(cell) == clearing) {
     clearing = trail.passes(night.land, clearing)

@@ -2,7 +2,7 @@
 import ./chart
 import ./night { Hours, Night }
 
-const dawn = 200
+pub const dawn = 200
 
 // `pursuit` is the herd's head start, in beats. It's set so that a plain trot is overtaken.
 pub table Chapter | title: Str                  | pursuit: Size | hint: Str {

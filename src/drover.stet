@@ -1,4 +1,4 @@
-// A simple player for the tests. It keeps behind the last cow, and never looks ahead.
+// A simple player, which keeps behind the last cow and never looks ahead.
 import ./cow { Gait }
 import ./grid { Cell, Heading, opposite }
 import ./night { Action, Night }
