@@ -1,4 +1,5 @@
 import random
+import ./campaign { Stage }
 import ./chart
 import ./lure
 import ./story { Chapter }
@@ -100,11 +101,11 @@ test "a cow that draws him back out of a pass doesn't make him give up the road 
 }
 
 test "whatever the prints and wherever cows draw him, he has been everywhere before he gives up" (
-  chapter: Chapter,
+  stage: Stage,
   seed: u64,
   chases: u8,
 ) {
-  night = chapter.begin(seed)
+  night = stage.begin(seed)
   var land = copy night.land, apollo = night.apollo, rng = random.new(seed)
   cells = night.land.floor.keys()
   for cell in cells { land.stamp(cell, Heading.all[rng.below(4)]) }

@@ -1,4 +1,5 @@
 import random
+import ./campaign { Stage }
 import ./drover
 import ./lure
 import ./story { Chapter }
@@ -50,11 +51,11 @@ fn expect_true_signs(take apollo: Apollo, land: Land) {
 }
 
 test "whatever the prints, each sign shows the way he goes" (
-  chapter: Chapter,
+  stage: Stage,
   seed: u64,
   head_start: u8,
 ) {
-  night = chapter.begin(seed)
+  night = stage.begin(seed)
   var land = copy night.land, apollo = night.apollo, rng = random.new(seed)
   for cell, _ in night.land.floor {
     if rng.chance(0.7) { land.stamp(cell, Heading.all[rng.below(4)]) }
@@ -64,8 +65,8 @@ test "whatever the prints, each sign shows the way he goes" (
   expect_true_signs(apollo, land)
 }
 
-test "wherever he last saw a cow, each sign shows the way he goes" (chapter: Chapter, seed: u64) {
-  night = chapter.begin(seed)
+test "wherever he last saw a cow, each sign shows the way he goes" (stage: Stage, seed: u64) {
+  night = stage.begin(seed)
   var land = copy night.land, apollo = night.apollo, rng = random.new(seed)
   for cell, _ in night.land.floor { land.stamp(cell, Heading.all[rng.below(4)]) }
   for _ in 0..10 {

@@ -1,7 +1,7 @@
+import ./campaign { Stage }
 import ./chart
 import ./palette
 import ./status
-import ./story { Chapter }
 
 // A night on which Apollo never comes.
 fn night_on(drawing: Str, seed: u64 = 1) -> Night {
@@ -192,10 +192,10 @@ test "his stop at a dead end is as long when a cow that he can't see has been hi
 
 // He seldom loses sight of a cow in play, so here one turns up somewhere new before each stride.
 test "the screen says that he's tracking just when he isn't on his way to where he saw a cow" (
-  chapter: Chapter,
+  stage: Stage,
   seed: u64,
 ) {
-  var night = chapter.begin(seed), rng = random.new(seed), spot: Cell? = none
+  var night = stage.begin(seed), rng = random.new(seed), spot: Cell? = none
   cells = night.land.floor.keys().filter(cell => cell != night.hermes and not night.cave.has(cell))
   for _ in 0..300 {
     night.herd = Herd.new([cells[rng.below(cells.size)]], facing: :east)

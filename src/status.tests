@@ -1,7 +1,7 @@
 import random
+import ./campaign { Stage }
 import ./chart { Chart }
 import ./night { Hours }
-import ./story { Chapter }
 
 fn text_of(runs: [Run]) -> Text { runs.map(run => run.text).join("") }
 
@@ -28,8 +28,8 @@ test "it says when Apollo is tracking, and when he's in a dead end" {
   expect pursuit(night).text == "Apollo hunts in a dead end."
 }
 
-test "it says to call a straggler just when a call would move it" (chapter: Chapter, seed: u64) {
-  start = chapter.begin(seed)
+test "it says to call a straggler just when a call would move it" (stage: Stage, seed: u64) {
+  start = stage.begin(seed)
   var rng = random.new(seed)
   var cells = start.land.floor.keys().filter(cell => not start.cave.has(cell))
   rng.shuffle(edit cells)

@@ -1,4 +1,4 @@
-// The five nights of the theft, from Apollo's pasture to the cave.
+// The first five nights of the theft, from Apollo's pasture to the cave.
 import ./chart
 import ./night { Hours, Night }
 
@@ -25,6 +25,15 @@ table drawing(chapter: Chapter) -> [u8] {
   :kithairon => kithairon
   :alpheios  => alpheios
   :pylos     => pylos
+}
+
+// The forks at which a player who follows the herd does well to turn it.
+pub table good_forks(chapter: Chapter) -> [(Int, Int)] {
+  :pieria    => [(12, 7)]
+  :onchestus => [(12, 2), (22, 2), (37, 7)]
+  :kithairon => [(7, 12), (27, 2)]
+  :alpheios  => [(7, 12), (27, 12)]
+  :pylos     => [(27, 2), (32, 12)]
 }
 
 pub fn Chapter.begin(self, seed: u64) -> Night {

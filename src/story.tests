@@ -1,16 +1,17 @@
+import ./campaign { Stage }
 import ./drover { Plan }
-import ./grid { Cell, Heading }
+import ./grid { Heading }
 import ./night { Action }
 import ./seer
 import ./shape
 import ./trail
 
 test "every map fits the screen, and all of it can be reached" {
-  shape.expect_reachable(each(Chapter.all).begin(0))
+  shape.expect_reachable(Stage.of(each(1..100)).begin(0))
 }
 
 test "every night has its dawn after 200 beats" {
-  expect each(Chapter.all).begin(0).hours.dawn == 200
+  expect Stage.of(each(1..100)).begin(0).hours.dawn == 200
 }
 
 test "the herd begins by facing the way out of the pasture" {
@@ -19,22 +20,22 @@ test "the herd begins by facing the way out of the pasture" {
 }
 
 test "every map is made of clearings that are joined only by passes with a straight lane" {
-  shape.expect_straight_lanes(each(Chapter.all).begin(0).land)
+  shape.expect_straight_lanes(Stage.of(each(1..100)).begin(0).land)
 }
 
 test "no cow can leave a fork without treading where Apollo reads" {
-  shape.expect_narrow_forks(each(Chapter.all).begin(0).land)
+  shape.expect_narrow_forks(Stage.of(each(1..100)).begin(0).land)
 }
 
 test "wherever Hermes stands, calling gets a cow past him, unless he has it boxed in" {
   set_time_limit(120s)
-  map = chart.parse(drawing(each(Chapter.all)))
+  map = Stage.of(each(1..100)).begin(0)
   for hermes, _ in map.land.floor {
     for cow in Heading.all.map(heading => hermes.step(heading)) {
       exits = Heading.all.count(heading => map.land.is_open(cow.step(heading)))
       if not map.land.is_open(cow) or map.cave.has(cow) or exits == 1 { continue }
-      var night =
-        Night.new(chart.Chart { ..map, hermes, cows: [cow] }, Hours { pursuit: dawn, dawn }, 1)
+      lone = chart.Chart { land: map.land, hermes, cows: [cow], cave: map.cave }
+      var night = Night.new(lone, Hours { pursuit: dawn, dawn }, 1)
       while not night.is_over()
           and night.to_cave.at(night.herd.cows[0].at) > night.to_cave.at(hermes) - 2 {
         night.play(:call)
@@ -44,18 +45,7 @@ test "wherever Hermes stands, calling gets a cow past him, unless he has it boxe
   }
 }
 
-// The forks at which the simple player does well to turn the herd.
-fn good_plan(chapter: Chapter) -> Plan {
-  forks: List<(Int, Int)> = match chapter {
-    :pieria => [(12, 7)]
-    :onchestus => [(12, 2), (22, 2), (37, 7)]
-    :kithairon => [(7, 12), (27, 2)]
-    :alpheios => [(7, 12), (27, 12)]
-    :pylos => [(27, 2), (32, 12)]
-  }
-
-  :at_forks(forks.map(((x, y)) => Cell { x, y }))
-}
+fn good_plan(chapter: Chapter) -> Plan { Stage.chapter(chapter).good_plan() }
 
 // How many cows are hidden on each of several nights.
 fn scores(chapter: Chapter, plan: Plan, gap: Int) -> List<Int> {
@@ -80,7 +70,7 @@ test "a player who follows the herd can win by turning it at the right forks, bu
 
 // This holds for any player, since a cow takes at most one step in a beat.
 test "if Apollo keeps to the road, he's at the cave before the last cow could be" {
-  night = each(Chapter.all).begin(0)
+  night = Stage.of(each(1..100)).begin(0)
   var clearing = night.apollo.at, steps = 0
   while night.to_cave.at(clearing) >= trail.spacing {
     clearing = trail.passes(night.land, clearing)
@@ -148,15 +138,15 @@ test "keys that once hid a whole herd without turning it now lose a cow" {
 type Beats = Int where 1 <= it <= 25
 type Spell = hold(Action, Beats) | drive(Beats)
 
-test "the rules hold however a night is played" (chapter: Chapter, seed: u64, spells: List<Spell>) {
+test "the rules hold however a night is played" (stage: Stage, seed: u64, spells: List<Spell>) {
   set_time_limit(120s)
-  var night = chapter.begin(seed)
+  var night = stage.begin(seed)
   for spell in spells {
     match spell {
       :hold(action, beats) => for _ in 0..beats { play_checked(edit night, action) }
       :drive(beats) => for _ in 0..beats {
         if not night.is_over() {
-          play_checked(edit night, drover.next_action(night, good_plan(chapter)))
+          play_checked(edit night, drover.next_action(night, stage.good_plan()))
         }
       }
     }
@@ -167,10 +157,10 @@ test "the rules hold however a night is played" (chapter: Chapter, seed: u64, sp
 }
 
 test "the rules hold through each night that's played well" {
-  chapter = each(Chapter.all)
-  var night = chapter.begin(7)
+  stage = Stage.of(each(1..100))
+  var night = stage.begin(7)
   while not night.is_over() {
-    play_checked(edit night, drover.next_action(night, good_plan(chapter)))
+    play_checked(edit night, drover.next_action(night, stage.good_plan()))
   }
 }
 

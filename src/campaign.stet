@@ -1,0 +1,62 @@
+// All ninety-nine nights: the five chapters of the story, and then the wilds.
+import ./band { WildNumber, band_of }
+import ./drover { Plan }
+import ./grid { Cell }
+import ./night { Hours, Night }
+import ./sites
+import ./story { Chapter }
+import ./terrain
+
+pub const last = 99
+pub type Number = Int where 1 <= it <= last
+
+pub const wilds_title = "The Wilds of Arcadia"
+
+pub type Stage = chapter(Chapter) | wilds(WildNumber)
+
+pub fn Stage.of(number: Number) -> Stage {
+  claim result.number() == number
+
+  if Chapter.all.get(number - 1) is some(chapter) { :chapter(chapter) } else { :wilds(number) }
+}
+
+pub fn Stage.number(self) -> Number {
+  match self {
+    :chapter(chapter) => Int(chapter) + 1
+    :wilds(number) => number
+  }
+}
+
+pub fn Stage.title(self) -> Str {
+  if self is :chapter(chapter) { chapter.title } else { wilds_title }
+}
+
+pub fn Stage.hint(self) -> Str {
+  match self {
+    :chapter(chapter) => chapter.hint
+    :wilds(number) => band_of(number).hint
+  }
+}
+
+// The seed decides only how backing cows stumble.
+pub fn Stage.begin(self, seed: u64) -> Night {
+  match self {
+    :chapter(chapter) => chapter.begin(seed)
+    :wilds(number) => {
+      (land_seed, pursuit, _) = sites.site(number)
+      kind = band_of(number)
+      map = terrain.make(land_seed, kind.cows, kind.has_loop)
+      Night.new(map, Hours { pursuit, dawn: story.dawn }, seed)
+    }
+  }
+}
+
+// The forks at which the drover does well to turn the herd.
+pub fn Stage.good_plan(self) -> Plan {
+  forks = match self {
+    :chapter(chapter) => story.good_forks(chapter)
+    :wilds(number) => sites.site(number).2
+  }
+
+  :at_forks(forks.map(((x, y)) => Cell { x, y }))
+}
