@@ -132,5 +132,5 @@ test "the wilds are as they were when they were surveyed" {
     sum = crc.crc32(sum, "{cells} {night.cave} {night.hermes} {night.herd.cows} {night.hours}")
   }
 
-  expect sum == 737410579
+  expect sum == 1997784298
 }

@@ -54,7 +54,7 @@ pub table site(number: WildNumber) -> (u64, Size, [(Int, Int)]) {
   54 => (54000236, 41, [(7, 12), (7, 17)])
   55 => (55000176, 36, [(2, 12), (7, 7)])
   56 => (56000202, 44, [(32, 12)])
-  57 => (57000029, 31, [(32, 2)])
+  57 => (57000119, 36, [(32, 12), (27, 12)])
   58 => (58000009, 38, [(7, 2)])
   59 => (59000006, 39, [(32, 7)])
   60 => (60001816, 32, [(37, 12)])

@@ -1,8 +1,8 @@
+import /survey/seer
 import ./campaign { Stage }
 import ./drover { Plan }
 import ./grid { Heading }
 import ./night { Action }
-import ./seer
 import ./shape
 import ./trail
 
@@ -91,6 +91,12 @@ test "a player who looks ahead can't hide the whole herd with one gait" {
   (is_backing, seed) = each((false, 1), (true, 1), (true, 2), (true, 3))
   var night = each(Chapter.all).begin(u64(seed))
   if is_backing { night.play(:turn_herd) }
+  expect seer.best_count(night, 12) < night.herd.cows.size
+}
+
+test "nor can it hide a whole herd in the wilds at a trot" {
+  set_time_limit(120s)
+  night = Stage.of(each(6..100)).begin(1)
   expect seer.best_count(night, 12) < night.herd.cows.size
 }
 

@@ -7,6 +7,7 @@ import /src/night { Hours, Night }
 import /src/story
 import /src/trail
 import ./layout
+import ./seer
 
 // The land has to be fair with a head start that's this many beats longer or shorter.
 const leeway = 6
@@ -24,7 +25,8 @@ pub fn strike(map: Chart) -> (Size, List<Cell>)? {
     mostly_wins(map, Size(pursuit - leeway), :at_forks(chosen), 30)
   })
 
-  is_fair = mostly_wins(map, pursuit, :at_forks(turns), 100)
+  is_fair = seer.best_count(begin(map, pursuit, 0), 12) < map.cows.size
+    and mostly_wins(map, pursuit, :at_forks(turns), 100)
     and needs_both_gaits(map, pursuit, 100)
     and needs_both_gaits(map, pursuit + leeway, 30)
   if is_fair { (pursuit, turns) } else { none }
@@ -63,7 +65,10 @@ fn needs_both_gaits(map: Chart, pursuit: Size, tries: Int) -> Bool {
 }
 
 fn hidden(map: Chart, pursuit: Size, plan: Plan, gap: Int, seed: Int) -> Size {
-  // The tests' seeds start at 0, so these leave them some that the survey hasn't seen.
-  night = Night.new(map, Hours { pursuit, dawn: story.dawn }, u64(1_000 + seed))
-  drover.play_out(night, plan, gap).herd.count(:hidden)
+  drover.play_out(begin(map, pursuit, seed), plan, gap).herd.count(:hidden)
+}
+
+// The tests' seeds start at 0, so this leaves them some that the survey hasn't seen.
+fn begin(map: Chart, pursuit: Size, seed: Int) -> Night {
+  Night.new(map, Hours { pursuit, dawn: story.dawn }, u64(1_000 + seed))
 }

@@ -1,7 +1,7 @@
-// A player for the tests that looks ahead. It tries every key at every beat and keeps the most
+// A player that looks ahead. It tries every key at every beat and keeps the most
 // promising nights, so it even knows how each cow will stumble. It never turns the herd.
-import ./grid { Cell, Heading }
-import ./night { Action, Night }
+import /src/grid { Cell, Heading }
+import /src/night { Action, Night }
 
 // The most cows that it finds a way to hide, following `width` nights at a time.
 pub fn best_count(start: Night, width: Size) -> Size {
