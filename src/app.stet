@@ -1,23 +1,24 @@
 // The game around the nights: which one is being played, and the best count for each.
 import random { Rng }
+import ./campaign { Number, Stage }
 import ./night { Action, Night }
-import ./story { Chapter }
 
 pub type Page = rules | night | ending
 
 pub type App {
-  pub readonly chapter: Chapter,
+  pub readonly stage: Stage,
   pub readonly night: Night,
   // How many cells of Apollo's journey the ending has drawn so far.
   pub readonly traced: Size = 1,
   // The most cattle hidden on each night that has been finished.
-  pub readonly best: Map<Chapter, Size> = Map(),
+  pub readonly best: Map<Number, Size> = Map(),
   is_reading_rules: Bool = true,
   seeds: Rng,
 }
 
 pub fn App.new(seed: u64) -> App {
-  App { chapter: :pieria, night: Chapter.pieria.begin(seed), seeds: random.new(seed) }
+  stage = Stage.of(1)
+  App { stage, night: stage.begin(seed), seeds: random.new(seed) }
 }
 
 pub fn App.page(self) -> Page {
@@ -28,24 +29,24 @@ pub fn App.open_rules(edit self) { @is_reading_rules = true }
 
 pub fn App.close_rules(edit self) { @is_reading_rules = false }
 
-pub fn App.begin(edit self, chapter: Chapter) {
-  @chapter = chapter
-  @night = chapter.begin(@seeds.next())
+pub fn App.begin(edit self, number: Number) {
+  @stage = Stage.of(number)
+  @night = @stage.begin(@seeds.next())
   @traced = 1
   @is_reading_rules = false
 }
 
 // After the last night come the rules, which list the best counts.
 pub fn App.go_on(edit self) {
-  next = Chapter.all.get(Int(@chapter) + 1)
-  @begin(next else :pieria)
+  next = Number.of(@stage.number() + 1)
+  @begin(next else 1)
   @is_reading_rules = next is none
 }
 
 pub fn App.play(edit self, action: Action) {
   @night.play(action)
   if @night.is_over() {
-    edit best = @best.get_or_insert(@chapter, 0)
+    edit best = @best.get_or_insert(@stage.number(), 0)
     best = max(best, @night.herd.count(:hidden))
   }
 }

@@ -2,6 +2,7 @@
 import extra/tui { Frame, Run }
 import ./app { App }
 import ./board
+import ./campaign { Stage }
 import ./palette
 import ./status { words }
 import ./story { Chapter }
@@ -21,7 +22,11 @@ pub fn draw(edit frame: Frame, app: App) {
   frame.put_row(25, 1, [words("HERMES AND THE BACKWARD HERD", palette.apollo, bold: true)])
   for i, line in story_lines { frame.put_row(1, 3 + i, [words(line)]) }
   for i, (sample, meaning) in legend() { frame.put_row(1, 13 + i, [sample, words(" {meaning}")]) }
-  for i, chapter in Chapter.all { frame.put_row(43, 13 + i, night_line(app, chapter)) }
+
+  // There's no room to list the wilds, but for the night that enter leads to.
+  var listed = Chapter.all.map(chapter => Stage.chapter(chapter))
+  _ = listed.push_unique(app.stage)
+  for i, stage in listed { frame.put_row(42, 13 + i, night_line(app, stage)) }
 }
 
 fn legend() -> List<(Run, Text)> {
@@ -44,12 +49,12 @@ fn legend() -> List<(Run, Text)> {
   ]
 }
 
-fn night_line(app: App, chapter: Chapter) -> List<Run> {
-  color = if chapter == app.chapter { palette.hermes } else { palette.text }
-  best = if app.best.get(chapter) is some(hidden) { "hid {hidden}" } else { "" }
+fn night_line(app: App, stage: Stage) -> List<Run> {
+  color = if stage == app.stage { palette.hermes } else { palette.text }
+  best = if app.best.get(stage.number()) is some(hidden) { "hid {hidden}" } else { "" }
   [
-    words("{Int(chapter) + 1} ", bold: true),
-    words(chapter.title.pad_end(27), color),
+    words("{stage.number()} ".pad_start(3), bold: true),
+    words(stage.title().pad_end(27), color),
     words(best, palette.cave),
   ]
 }

@@ -8,7 +8,6 @@ import ./night { Action }
 import ./palette
 import ./rules
 import ./status { words }
-import ./story { Chapter }
 
 const columns = board.columns
 const rows = board.rows + 4
@@ -67,7 +66,7 @@ fn handle_events(edit app: App) {
     :rules => {
       if is_pressed(:enter) or is_pressed(:escape) { app.close_rules() }
       for i, digit in chapter_keys.char_list() {
-        if is_pressed(:char(digit)) { app.begin(Chapter.all[i]) }
+        if is_pressed(:char(digit)) { app.begin(i + 1) }
       }
 
       return
@@ -81,7 +80,7 @@ fn handle_events(edit app: App) {
     }
   }
 
-  if is_pressed(:char('r')) { app.begin(app.chapter) }
+  if is_pressed(:char('r')) { app.begin(app.stage.number()) }
   if is_pressed(:char('?')) { app.open_rules() }
 }
 
@@ -105,8 +104,8 @@ fn page(app: App) -> Frame {
 
 fn draw_heading(edit frame: Frame, app: App) {
   frame.put_row(1, 0, [
-    words("Night {Int(app.chapter) + 1}  ", palette.faint),
-    words(app.chapter.title, bold: true),
+    words("Night {app.stage.number()}  ", palette.faint),
+    words(app.stage.title(), bold: true),
   ])
   status.put_right(edit frame, 0, status.tally(app.night))
 }
@@ -119,7 +118,7 @@ fn draw_night(edit frame: Frame, app: App) {
   frame.put_row(1, rows - 3, [status.gait(app.night)])
   frame.put_row(27, rows - 3, [status.pursuit(app.night)])
   status.put_right(edit frame, rows - 3, status.moon(app.night))
-  frame.put_row(1, rows - 2, [status.advice(app.night, app.chapter.hint)])
+  frame.put_row(1, rows - 2, [status.advice(app.night, app.stage.hint())])
 }
 
 fn draw_ending(edit frame: Frame, app: App) {

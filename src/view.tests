@@ -1,6 +1,7 @@
 // A Session runs the view with no terminal.
 import ./drover
 import ./grid { Cell }
+import ./story { Chapter }
 
 fn render(edit session: ui.Session, edit app: App) -> Text {
   session.render((edit provider) => with ui.View = edit provider { show(edit app) }).text()
@@ -228,11 +229,21 @@ test "a false trail left at a trot can win a night on which the herd is never tu
 test "each night can be drawn at every beat of a chase" {
   set_time_limit(120s)
   var app = App.new(1), seen_chasing = false
-  app.begin(each(Chapter.all))
+  app.begin(each(1, 2, 3, 4, 5, 6, 30, 99))
   while app.page() == :night {
     app.play(drover.next_action(app.night, :everywhere))
     if page(app).text().contains("Apollo has seen the herd!") { seen_chasing = true }
   }
 
   expect seen_chasing and page(app).text().contains("You hid")
+}
+
+// Waits until any night has ended.
+const lose = "z".repeat(200)
+
+test "going on from night 5 leads to the wilds, which the rules page then lists" {
+  heading = screen_after("?5{lose}\r").lines()[0]
+  expect heading.contains("Night 6  The Wilds of Arcadia") and heading.contains("loose 5")
+  expect screen_after("?5{lose}\r{lose}?").contains(" 6 The Wilds of Arcadia       hid 0")
+  expect not screen_after("?").contains("The Wilds")
 }
