@@ -2,8 +2,9 @@
 import random { Rng }
 import ./campaign { Number, Stage }
 import ./night { Action, Night }
+import ./question { Question }
 
-pub type Page = rules | night | ending
+pub type Page = rules | question | night | ending
 
 pub type App {
   pub readonly stage: Stage,
@@ -12,6 +13,8 @@ pub type App {
   pub readonly traced: Size = 1,
   // The most cattle hidden on each night that has been finished.
   pub readonly best: Map<Number, Size> = Map(),
+  // This is asked on the rules page.
+  pub question: Question? = none,
   is_reading_rules: Bool = true,
   seeds: Rng,
 }
@@ -22,7 +25,11 @@ pub fn App.new(seed: u64) -> App {
 }
 
 pub fn App.page(self) -> Page {
-  if @is_reading_rules { :rules } else if @night.is_over() { :ending } else { :night }
+  if @is_reading_rules {
+    return if @question is none { :rules } else { :question }
+  }
+
+  if @night.is_over() { :ending } else { :night }
 }
 
 pub fn App.open_rules(edit self) { @is_reading_rules = true }
@@ -33,6 +40,7 @@ pub fn App.begin(edit self, number: Number) {
   @stage = Stage.of(number)
   @night = @stage.begin(@seeds.next())
   @traced = 1
+  @question = none
   @is_reading_rules = false
 }
 

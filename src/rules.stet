@@ -4,6 +4,7 @@ import ./app { App }
 import ./board
 import ./campaign { Stage }
 import ./palette
+import ./question { Question }
 import ./status { words }
 import ./story { Chapter }
 
@@ -27,6 +28,13 @@ pub fn draw(edit frame: Frame, app: App) {
   var listed = Chapter.all.map(chapter => Stage.chapter(chapter))
   _ = listed.push_unique(app.stage)
   for i, stage in listed { frame.put_row(42, 13 + i, night_line(app, stage)) }
+  if app.question is some(asked) { frame.put_row(1, 22, question_line(asked)) }
+}
+
+fn question_line(asked: Question) -> List<Run> {
+  typed = asked.digits.map(digit => "{digit}").join("")
+  refusal = if asked.is_refused { "Choose a night from 1 to {campaign.last}." } else { "" }
+  [words("Which night? {typed}_  ", palette.hermes, bold: true), words(refusal, palette.alarm)]
 }
 
 fn legend() -> List<(Run, Text)> {

@@ -6,6 +6,7 @@ import ./board
 import ./ending
 import ./night { Action }
 import ./palette
+import ./question { Question }
 import ./rules
 import ./status { words }
 
@@ -32,9 +33,10 @@ const chapter_keys = "12345"
 const trace_time = 25ms
 
 table key_help(page: Page) -> [(Str, Str)] {
-  :rules  => [("enter", "play"), ("1-5", "choose a night"), ("q", "quit")]
-  :night  => [("arrows", "walk"), ("space", "turn herd"), ("z", "wait"), ("c", "call"), ("r", "restart"), ("?", "rules"), ("q", "quit")]
-  :ending => [("enter", "go on"), ("r", "try again"), ("?", "rules"), ("q", "quit")]
+  :rules    => [("enter", "play"), ("1-5", "choose a night"), ("n", "any night, up to 99"), ("q", "quit")]
+  :question => [("enter", "begin"), ("backspace", "erase"), ("escape", "back"), ("q", "quit")]
+  :night    => [("arrows", "walk"), ("space", "turn herd"), ("z", "wait"), ("c", "call"), ("r", "restart"), ("?", "rules"), ("q", "quit")]
+  :ending   => [("enter", "go on"), ("r", "try again"), ("?", "rules"), ("q", "quit")]
 }
 
 const plain = Style { color: palette.text, background: palette.sky }
@@ -69,8 +71,10 @@ fn handle_events(edit app: App) {
         if is_pressed(:char(digit)) { app.begin(i + 1) }
       }
 
+      if is_pressed(:char('n')) { app.question = Question.new() }
       return
     }
+    :question => return handle_question(edit app)
     :night => for (key, action) in action_keys {
       if is_pressed(key) { app.play(action) }
     }
@@ -84,6 +88,18 @@ fn handle_events(edit app: App) {
   if is_pressed(:char('?')) { app.open_rules() }
 }
 
+fn handle_question(edit app: App) {
+  edit asked = app.question else panic("the question is showing")
+  for digit, key in "0123456789".char_list() {
+    if is_pressed(:char(key)) { asked.type_digit(digit) }
+  }
+
+  // Some terminals send Ctrl-H for the backspace key.
+  if is_pressed(:backspace) or ui.is_pressed(:char('h'), mods: :ctrl) { asked.erase() }
+  if is_pressed(:enter) and asked.answer() is some(number) { app.begin(number) }
+  if is_pressed(:escape) { app.question = none }
+}
+
 fn clear(edit frame: Frame) {
   blank = " ".repeat(frame.columns)
   for row in 0..frame.rows { frame.put(0, row, blank, plain) }
@@ -93,7 +109,7 @@ fn page(app: App) -> Frame {
   var frame = Frame.new((columns, rows))
   clear(edit frame)
   match app.page() {
-    :rules => rules.draw(edit frame, app)
+    :rules | :question => rules.draw(edit frame, app)
     :night => draw_night(edit frame, app)
     :ending => draw_ending(edit frame, app)
   }

@@ -1,4 +1,5 @@
 // A Session runs the view with no terminal.
+import ./campaign { Stage }
 import ./drover
 import ./grid { Cell }
 import ./story { Chapter }
@@ -67,7 +68,7 @@ test "z waits, c calls and space turns the herd, and no other key plays" {
 test "q quits from every page" {
   var app = App.new(1), session = ui.Session.new(each((80, 24), (20, 5)))
   _ = render(edit session, edit app)
-  session.send_keys(each("", "\r", "\r{"z".repeat(70)}"))
+  session.send_keys(each("", "n4", "\r", "\r{"z".repeat(70)}"))
   _ = render(edit session, edit app)
   expect not session.has_quit()
   session.send_keys("q")
@@ -98,7 +99,8 @@ test "every letter does the same in either case, on every page and in a terminal
   // Hermes overtakes the backing herd, so that a call and a wait differ.
   app.play(:turn_herd)
   for _ in 0..16 { app.play(:walk(:east)) }
-  if shown != :rules { app.close_rules() }
+  if shown == :question { app.question = Question.new() }
+  if shown is not :rules | :question { app.close_rules() }
   while app.page() != shown { app.play(:wait) }
 
   for letter in "abcdefghijklmnopqrstuvwxyz".chars {
@@ -246,4 +248,60 @@ test "going on from night 5 leads to the wilds, which the rules page then lists"
   expect heading.contains("Night 6  The Wilds of Arcadia") and heading.contains("loose 5")
   expect screen_after("?5{lose}\r{lose}?").contains(" 6 The Wilds of Arcadia       hid 0")
   expect not screen_after("?").contains("The Wilds")
+}
+
+test "n and a number begin any night, whose hint fits on the screen" {
+  number = each(1..100)
+  (stage, screen) = (Stage.of(number), screen_after("?n{number}\r"))
+  expect screen.lines()[0].starts_with(" Night {number}  {stage.title()}")
+  expect screen.contains(stage.hint())
+}
+
+test "a wild night opens with its herd and no best, and the same again after r" {
+  (number, cows) = each((42, 6), (29, 5), (30, 6), (59, 6), (60, 8))
+  screen = screen_after("?n{number}\r")
+  expect screen.lines()[0].contains("Night {number}  The Wilds of Arcadia")
+  expect screen.lines()[0].contains("loose {cows}") and not screen.contains("best")
+  expect screen_after("?n{number}\rdz r") == screen
+}
+
+test "the question shows two digits as they're typed, ignores more, and erases one at a time" {
+  (keys, shown) = each(
+    ("", ""),
+    ("4", "4"),
+    ("123", "12"),
+    ("35\x7f", "3"),
+    ("35\x08", "3"),
+    ("123\x7f\x7f\x7f7", "7"),
+    ("x-4 r?n", "4"),
+  )
+  expect screen_after("?n{keys}").contains("Which night? {shown}_")
+}
+
+test "the question begins the night that it shows" {
+  expect screen_after("?N123\r").contains("Night 12 ")
+  expect screen_after("?N123\r?n35\x7f\r").contains("The Crags of Kithairon")
+  expect screen_after("?n07\r").contains("Night 7 ")
+  expect screen_after("?n0\r42\r").contains("Night 42 ")
+}
+
+test "an empty or zero number is refused, and the question is asked again" {
+  screen = screen_after("?n{each("\r", "\r0\r", "00\r", "5\x7f\r")}")
+  expect screen.contains("Which night? _  Choose a night from 1 to 99.")
+  expect not screen_after(each("?n", "?n\r4")).contains("Choose a night from")
+}
+
+test "escape leaves the question for the rules, and the night that was being played is still there" {
+  var app = App.new(1), session = ui.Session.new((80, 24))
+  _ = render(edit session, edit app)
+  session.send_keys("\rzz?n\r0\r4")
+  session.send_event(:key(:escape, :plain))
+  expect render(edit session, edit app) == screen_after("zz?")
+  key = each("\r", "n")
+  session.send_keys(key)
+  expect render(edit session, edit app) == screen_after("zz?{key}")
+}
+
+test "going on from night 99 leads to the rules" {
+  expect screen_after("?n99\r{lose}\r").contains("HERMES AND THE BACKWARD HERD")
 }
