@@ -1,14 +1,19 @@
 // The game around the nights: which one is being played, and the best count for each.
 import random { Rng }
 import ./campaign { Number, Stage }
+import ./drover
 import ./night { Action, Night }
 import ./question { Question }
 
-pub type Page = rules | question | night | ending
+pub type Page = rules | question | night | watching | ending
+
+// Who drives the herd. While the player watches, this has the action that the drover played last.
+pub type Driver = player | drover(Action?)
 
 pub type App {
   pub readonly stage: Stage,
   pub readonly night: Night,
+  pub readonly driver: Driver = :player,
   // How many cells of Apollo's journey the ending has drawn so far.
   pub readonly traced: Size = 1,
   // The most cattle hidden on each night that has been finished.
@@ -29,7 +34,7 @@ pub fn App.page(self) -> Page {
     return if @question is none { :rules } else { :question }
   }
 
-  if @night.is_over() { :ending } else { :night }
+  if @night.is_over() { :ending } else if @driver == :player { :night } else { :watching }
 }
 
 pub fn App.open_rules(edit self) { @is_reading_rules = true }
@@ -38,7 +43,15 @@ pub fn App.close_rules(edit self) { @is_reading_rules = false }
 
 pub fn App.begin(edit self, number: Number) {
   @stage = Stage.of(number)
-  @night = @stage.begin(@seeds.next())
+  @start(:player, @seeds.next())
+}
+
+// Begins this night again, as a win to watch.
+pub fn App.watch(edit self) { @start(:drover(none), @stage.winning_seed()) }
+
+fn App.start(edit self, driver: Driver, seed: u64) {
+  @night = @stage.begin(seed)
+  @driver = driver
   @traced = 1
   @question = none
   @is_reading_rules = false
@@ -52,11 +65,20 @@ pub fn App.go_on(edit self) {
 }
 
 pub fn App.play(edit self, action: Action) {
+  if @driver != :player { return }
   @night.play(action)
   if @night.is_over() {
     edit best = @best.get_or_insert(@stage.number(), 0)
     best = max(best, @night.herd.count(:hidden))
   }
+}
+
+// Plays the next action of the drive that's being watched.
+pub fn App.watch_on(edit self) {
+  if @driver == :player or @night.is_over() { return }
+  action = drover.next_action(@night, @stage.good_plan())
+  @night.play(action)
+  @driver = :drover(action)
 }
 
 pub fn App.is_tracing(self) -> Bool { @traced < @night.apollo.journey.size }

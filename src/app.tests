@@ -49,3 +49,33 @@ test "each new try stumbles its own way, and its map is traced from the start" {
 
   expect herds[0] != herds[1]
 }
+
+fn state_of(night: Night) -> (Cell, Herd, List<Cell>, Size) {
+  (night.hermes, night.herd, night.apollo.journey, night.beat)
+}
+
+test "on every night, the watched drive is the same win, under the rules that the player has" {
+  number = each(1..100)
+  var app = App.new(1), other = App.new(2)
+  app.begin(number)
+  other.begin(number)
+  opening = copy app.night
+  app.watch()
+  other.watch()
+  expect app.night.land == opening.land and app.night.cave == opening.cave
+  expect app.night.herd == opening.herd and app.night.hours == opening.hours
+  expect app.night.hermes == opening.hermes and app.night.beat == 0
+
+  var own = copy app.night
+  while app.page() == :watching {
+    app.watch_on()
+    other.watch_on()
+    :drover(some(action)) = app.driver else panic("no action was played")
+    own.play(action)
+    expect state_of(app.night) == state_of(own) and state_of(other.night) == state_of(own)
+  }
+
+  expect app.page() == :ending and own.herd.count(:hidden) == opening.herd.cows.size
+  app.play(:wait)
+  expect app.best.is_empty()
+}

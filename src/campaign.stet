@@ -60,3 +60,13 @@ pub fn Stage.good_plan(self) -> Plan {
 
   :at_forks(forks.map(((x, y)) => Cell { x, y }))
 }
+
+// The first seed on which the drover hides the whole herd. It wins most tries, so this is quick.
+pub fn Stage.winning_seed(self) -> u64 {
+  var seed: u64 = 0
+  loop {
+    night = drover.play_out(@begin(seed), @good_plan())
+    if night.herd.count(:hidden) == night.herd.cows.size { return seed }
+    seed += 1
+  }
+}

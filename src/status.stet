@@ -1,6 +1,6 @@
 // The lines of text above and below the board.
 import extra/tui { Color, Frame, Run, Style }
-import ./night { Night }
+import ./night { Action, Night }
 import ./palette
 
 const moon_track = 16
@@ -60,6 +60,21 @@ pub fn advice(night: Night, hint: Str) -> Run {
   }
 
   words("A cow is behind you. {remedy}", palette.hermes)
+}
+
+// Takes the place of the advice while the player watches, and names the action that was just
+// played.
+pub fn commentary(played: Action?) -> Run {
+  action =
+    played else return words("Press space to see each action of a winning drive.", palette.hermes)
+  name = match action {
+    :walk(heading) => "walk {heading.name}"
+    :wait => "wait"
+    :turn_herd => "turn the herd"
+    :call => "call"
+  }
+
+  words("Watching: {name}.", palette.hermes)
 }
 
 // The moon crosses the sky from dusk to dawn.

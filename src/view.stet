@@ -36,7 +36,8 @@ table key_help(page: Page) -> [(Str, Str)] {
   :rules    => [("enter", "play"), ("1-5", "choose a night"), ("n", "any night, up to 99"), ("q", "quit")]
   :question => [("enter", "begin"), ("backspace", "erase"), ("escape", "back"), ("q", "quit")]
   :night    => [("arrows", "walk"), ("space", "turn herd"), ("z", "wait"), ("c", "call"), ("r", "restart"), ("?", "rules"), ("q", "quit")]
-  :ending   => [("enter", "go on"), ("r", "try again"), ("?", "rules"), ("q", "quit")]
+  :watching => [("space", "next action"), ("r", "play it yourself"), ("?", "rules"), ("q", "quit")]
+  :ending   => [("enter", "go on"), ("r", "try again"), ("h", "watch a win"), ("?", "rules"), ("q", "quit")]
 }
 
 const plain = Style { color: palette.text, background: palette.sky }
@@ -78,9 +79,11 @@ fn handle_events(edit app: App) {
     :night => for (key, action) in action_keys {
       if is_pressed(key) { app.play(action) }
     }
+    :watching => if is_pressed(:char(' ')) { app.watch_on() }
     :ending => {
       if app.is_tracing() and ui.every("trace", trace_time) { app.trace_on() }
       if is_pressed(:enter) { app.go_on() }
+      if is_pressed(:char('h')) { app.watch() }
     }
   }
 
@@ -110,7 +113,7 @@ fn page(app: App) -> Frame {
   clear(edit frame)
   match app.page() {
     :rules | :question => rules.draw(edit frame, app)
-    :night => draw_night(edit frame, app)
+    :night | :watching => draw_night(edit frame, app)
     :ending => draw_ending(edit frame, app)
   }
 
@@ -134,7 +137,12 @@ fn draw_night(edit frame: Frame, app: App) {
   frame.put_row(1, rows - 3, [status.gait(app.night)])
   frame.put_row(27, rows - 3, [status.pursuit(app.night)])
   status.put_right(edit frame, rows - 3, status.moon(app.night))
-  frame.put_row(1, rows - 2, [status.advice(app.night, app.stage.hint())])
+  advice = match app.driver {
+    :player => status.advice(app.night, app.stage.hint())
+    :drover(played) => status.commentary(played)
+  }
+
+  frame.put_row(1, rows - 2, [advice])
 }
 
 fn draw_ending(edit frame: Frame, app: App) {

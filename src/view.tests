@@ -68,7 +68,7 @@ test "z waits, c calls and space turns the herd, and no other key plays" {
 test "q quits from every page" {
   var app = App.new(1), session = ui.Session.new(each((80, 24), (20, 5)))
   _ = render(edit session, edit app)
-  session.send_keys(each("", "n4", "\r", "\r{"z".repeat(70)}"))
+  session.send_keys(each("", "n4", "\r", "\r{"z".repeat(70)}", "\r{"z".repeat(70)}h "))
   _ = render(edit session, edit app)
   expect not session.has_quit()
   session.send_keys("q")
@@ -101,6 +101,7 @@ test "every letter does the same in either case, on every page and in a terminal
   for _ in 0..16 { app.play(:walk(:east)) }
   if shown == :question { app.question = Question.new() }
   if shown is not :rules | :question { app.close_rules() }
+  if shown == :watching { app.watch() }
   while app.page() != shown { app.play(:wait) }
 
   for letter in "abcdefghijklmnopqrstuvwxyz".chars {
@@ -304,4 +305,62 @@ test "escape leaves the question for the rules, and the night that was being pla
 
 test "going on from night 99 leads to the rules" {
   expect screen_after("?n99\r{lose}\r").contains("HERMES AND THE BACKWARD HERD")
+}
+
+test "h on the last map begins a drive that only space moves on" {
+  opening = screen_after("{lose}h")
+  expect opening.contains("Apollo sets out in 34.") and opening.contains("space next action")
+  expect opening.lines()[1..22] == screen_after("").lines()[1..22]
+  expect screen_after("{lose}hdzcwash\x1b[C\r1n") == opening
+  (column, row) = place_of(opening, "}H")
+  expect screen_after("{lose}h ").contains("Watching: walk north.")
+  expect place_of(screen_after("{lose}h "), "}H") == (column, row - 1)
+  expect screen_after(lose).contains("h watch a win") and screen_after("dh") == screen_after("d")
+}
+
+test "a watched drive ends on the last map with the whole herd hidden, and earns nothing" {
+  watched = "{lose}h{" ".repeat(250)}"
+  expect screen_after(watched).contains("You hid 5 of 5 cattle.")
+  expect screen_after("{watched}dz?").contains("The Pastures of Pieria     hid 0")
+  expect screen_after("{watched}h") == screen_after("{lose}h")
+  expect screen_after("{watched}\rddd").contains("Apollo sets out in 45.")
+}
+
+test "r stops watching and begins the night for the player" {
+  expect screen_after("{lose}h   r").contains("Apollo sets out in 34.")
+  expect screen_after("{lose}h   rddd").contains("Apollo sets out in 31.")
+  expect screen_after("{lose}h   rddd") == screen_after("{lose}rddd")
+}
+
+test "reading the rules keeps a drive's place, and choosing a night ends it" {
+  expect screen_after("{lose}h  ? \r ") == screen_after("{lose}h   ")
+  expect screen_after("{lose}h  ?{each("1", "n1\r")}ddd") == screen_after("{lose}rddd")
+}
+
+table key_named(line: Str) -> Str {
+  "Watching: walk north."    => "w"
+  "Watching: walk east."     => "d"
+  "Watching: walk south."    => "s"
+  "Watching: walk west."     => "a"
+  "Watching: wait."          => "z"
+  "Watching: turn the herd." => " "
+  "Watching: call."          => "c"
+  else                       => ""
+}
+
+test "a player who types what the advice line names, and has the same stumbles, sees the same night" {
+  set_time_limit(120s)
+  var app = App.new(1)
+  app.begin(each(1, 5, 6, 99))
+  app.watch()
+  var night = copy app.night
+  app.watch_on()
+  while app.page() == :watching {
+    key = key_named(page(app).text().lines()[22].trim()).char_list()[0]
+    (_, action) =
+      action_keys.first_where(((pressed, _)) => pressed == :char(key)) else panic("no key")
+    night.play(action)
+    expect night.hermes == app.night.hermes and night.herd == app.night.herd
+    app.watch_on()
+  }
 }
