@@ -1,5 +1,6 @@
 // The game around the nights: which one is being played, and the best count for each.
 import random { Rng }
+import ./best { Best }
 import ./campaign { Number, Stage }
 import ./drover
 import ./night { Action, Night }
@@ -16,8 +17,7 @@ pub type App {
   pub readonly driver: Driver = :player,
   // How many cells of Apollo's journey the ending has drawn so far.
   pub readonly traced: Size = 1,
-  // The most cattle hidden on each night that has been finished.
-  pub readonly best: Map<Number, Size> = Map(),
+  pub readonly best: Best = Best.new(),
   // This is asked on the rules page.
   pub question: Question? = none,
   is_reading_rules: Bool = true,
@@ -67,10 +67,7 @@ pub fn App.go_on(edit self) {
 pub fn App.play(edit self, action: Action) {
   if @driver != :player { return }
   @night.play(action)
-  if @night.is_over() {
-    edit best = @best.get_or_insert(@stage.number(), 0)
-    best = max(best, @night.herd.count(:hidden))
-  }
+  if @night.is_over() { @best.raise(@stage.number(), @night.herd.count(:hidden)) }
 }
 
 // Plays the next action of the drive that's being watched.

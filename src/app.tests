@@ -14,7 +14,8 @@ test "a worse try doesn't replace the best count" {
   app.finish(:at_forks([Cell { x: 12, y: 7 }]))
   app.begin(1)
   app.finish(:everywhere)
-  expect app.night.herd.count(:hidden) == 0 and app.best == Map.of_pairs([(Number(1), Size(5))])
+  expect app.night.herd.count(:hidden) == 0
+    and app.best.counts == Map.of_pairs([(Number(1), Size(5))])
 }
 
 test "the nights follow in order, and then come the rules" {
@@ -27,14 +28,14 @@ test "the nights follow in order, and then come the rules" {
     app.go_on()
   }
 
-  expect app.page() == :rules and app.best.size == 99 and app.stage.number() == 1
+  expect app.page() == :rules and app.best.counts.size == 99 and app.stage.number() == 1
 }
 
 test "a cow that's still out at dawn isn't in the best count" {
   var app = App.new(1)
   app.night = Night.new(chart.parse("HcO,,,,,,,c"), Hours { pursuit: 2, dawn: 2 }, 1)
   for _ in 0..2 { app.play(:wait) }
-  expect app.best.get(1) == 1
+  expect app.best.counts.get(1) == 1
 }
 
 test "each new try stumbles its own way, and its map is traced from the start" {
@@ -77,5 +78,5 @@ test "on every night, the watched drive is the same win, under the rules that th
 
   expect app.page() == :ending and own.herd.count(:hidden) == opening.herd.cows.size
   app.play(:wait)
-  expect app.best.is_empty()
+  expect app.best.counts.is_empty()
 }

@@ -38,6 +38,13 @@ pub fn Stage.hint(self) -> Str {
   }
 }
 
+pub fn Stage.herd_size(self) -> Size {
+  match self {
+    :chapter(chapter) => chapter.cows
+    :wilds(number) => band_of(number).cows
+  }
+}
+
 // The seed decides only how backing cows stumble.
 pub fn Stage.begin(self, seed: u64) -> Night {
   match self {

@@ -28,6 +28,9 @@ pub fn draw(edit frame: Frame, app: App) {
   var listed = Chapter.all.map(chapter => Stage.chapter(chapter))
   _ = listed.push_unique(app.stage)
   for i, stage in listed { frame.put_row(42, 13 + i, night_line(app, stage)) }
+  frame.put_row(43, 20, [
+    words("Won {app.best.won_count()} of {campaign.last}", palette.cave, bold: true),
+  ])
   if app.question is some(asked) { frame.put_row(1, 22, question_line(asked)) }
 }
 
@@ -59,7 +62,7 @@ fn legend() -> List<(Run, Text)> {
 
 fn night_line(app: App, stage: Stage) -> List<Run> {
   color = if stage == app.stage { palette.hermes } else { palette.text }
-  best = if app.best.get(stage.number()) is some(hidden) { "hid {hidden}" } else { "" }
+  best = if app.best.counts.get(stage.number()) is some(hidden) { "hid {hidden}" } else { "" }
   [
     words("{stage.number()} ".pad_start(3), bold: true),
     words(stage.title().pad_end(27), color),

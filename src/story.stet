@@ -5,12 +5,12 @@ import ./night { Hours, Night }
 pub const dawn = 200
 
 // `pursuit` is the herd's head start, in beats. It's set so that a plain trot is overtaken.
-pub table Chapter | title: Str                  | pursuit: Size | hint: Str {
-  pieria          | "The Pastures of Pieria"    | 34            | "Walk the herd backward out of the first fork, and watch the ☼ sign there."
-  onchestus       | "The Meadows of Onchestus"  | 48            | "Cows dawdle on grass, so keep close. A long dead end buys the most time."
-  kithairon       | "The Crags of Kithairon"    | 33            | "Rock takes no prints, so save your backward steps for sand."
-  alpheios        | "The Fords of the Alpheios" | 30            | "One wrong way loops around, and could bring him out in front of you."
-  pylos           | "The Sands of Pylos"        | 29            | "He's close behind. Only the last cows' prints count, so turn late."
+pub table Chapter | title: Str                  | cows: Size | pursuit: Size | hint: Str {
+  pieria          | "The Pastures of Pieria"    | 5          | 34            | "Walk the herd backward out of the first fork, and watch the ☼ sign there."
+  onchestus       | "The Meadows of Onchestus"  | 6          | 48            | "Cows dawdle on grass, so keep close. A long dead end buys the most time."
+  kithairon       | "The Crags of Kithairon"    | 7          | 33            | "Rock takes no prints, so save your backward steps for sand."
+  alpheios        | "The Fords of the Alpheios" | 7          | 30            | "One wrong way loops around, and could bring him out in front of you."
+  pylos           | "The Sands of Pylos"        | 8          | 29            | "He's close behind. Only the last cows' prints count, so turn late."
 }
 
 const pieria: [u8] = embed "maps/pieria.txt"

@@ -122,9 +122,16 @@ fn page(app: App) -> Frame {
 }
 
 fn draw_heading(edit frame: Frame, app: App) {
+  best = if app.best.counts.get(app.stage.number()) is some(hidden) {
+    "  best {hidden}"
+  } else {
+    ""
+  }
+
   frame.put_row(1, 0, [
     words("Night {app.stage.number()}  ", palette.faint),
     words(app.stage.title(), bold: true),
+    words(best, palette.cave),
   ])
   status.put_right(edit frame, 0, status.tally(app.night))
 }

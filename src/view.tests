@@ -112,7 +112,8 @@ test "every letter does the same in either case, on every page and in a terminal
 test "r begins the chosen night again, even from its ending, and escape closes the rules" {
   expect screen_after("?3dd r") == screen_after("?3")
   expect screen_after("?3{"z".repeat(70)}").contains("You hid")
-  expect screen_after("?3{"z".repeat(70)}r") == screen_after("?3")
+  expect screen_after("?3{"z".repeat(70)}r")
+    == screen_after("?3").replace("Kithairon        ", "Kithairon  best 0")
 
   var app = App.new(1), session = ui.Session.new((80, 24))
   _ = render(edit session, edit app)
@@ -224,9 +225,10 @@ test "a night that's won shows the whole herd hidden, and so does the rules page
   expect page(app).text().contains("The Pastures of Pieria     hid 5")
 }
 
+const win = "dddddddzsdzddssdadwccdsasaassaasssdddddddddddddwwwwwdwwddwddddddzsddsdsssddsw"
+
 test "a false trail left at a trot can win a night on which the herd is never turned" {
-  keys = "dddddddzsdzddssdadwccdsasaassaasssdddddddddddddwwwwwdwwddwddddddzsddsdsssddsw"
-  expect screen_after(keys).contains("You hid 5 of 5 cattle.")
+  expect screen_after(win).contains("You hid 5 of 5 cattle.")
 }
 
 test "each night can be drawn at every beat of a chase" {
@@ -322,6 +324,7 @@ test "a watched drive ends on the last map with the whole herd hidden, and earns
   watched = "{lose}h{" ".repeat(250)}"
   expect screen_after(watched).contains("You hid 5 of 5 cattle.")
   expect screen_after("{watched}dz?").contains("The Pastures of Pieria     hid 0")
+  expect screen_after("{watched}?").contains("Won 0 of 99")
   expect screen_after("{watched}h") == screen_after("{lose}h")
   expect screen_after("{watched}\rddd").contains("Apollo sets out in 45.")
 }
@@ -363,4 +366,12 @@ test "a player who types what the advice line names, and has the same stumbles, 
     expect night.hermes == app.night.hermes and night.herd == app.night.herd
     app.watch_on()
   }
+}
+
+test "the top line has the night's own best once it has one, and the rules page counts the wins" {
+  expect screen_after("?").contains("Won 0 of 99") and not screen_after("ddr").contains("best")
+  expect screen_after(lose).lines()[0].contains("The Pastures of Pieria  best 0 ")
+  expect screen_after("{win}r{lose}r").lines()[0].contains("The Pastures of Pieria  best 5 ")
+  expect screen_after("{win}\r{lose}?").contains("Won 1 of 99")
+  expect not screen_after("{win}\r").contains("best")
 }
