@@ -1,0 +1,60 @@
+// Keeps the best counts in a file under the player's home folder, which other games may be using
+// too.
+import io
+import json { Json }
+import settings
+import ./best { Best }
+import ./campaign { Number, Stage }
+
+// The file holds, for example, {"best":[{"night":1,"hidden":5}]}.
+data Saved { best: List<Count> }
+data Count { night: Number, hidden: Size }
+Saved is Json { is_saved = true }
+
+data Damaged {}
+data NoHome {}
+
+// How long it waits for another game to finish saving. That one may have been suspended halfway,
+// and the screen is frozen meanwhile.
+const patience = 2s
+
+// Adds the file's counts to these, and saves them all. Returns false if it couldn't save, in which
+// case the file is as it was.
+pub fn exchange(edit best: Best) -> Bool {
+  // A count that was earned just before a signal or a hangup is still saved.
+  as_cleanup(() => read_and_save(edit best)) catch _ { return false }
+  true
+}
+
+fn read_and_save(edit best: Best) {
+  folder = settings.path("HOME/.local/share/backward-herd") else fail NoHome {}
+  file: Path = "{folder}/best.json"
+
+  // A file that can't be written may still have counts to show.
+  (best.merge(decode(io.read(file)))) catch io.Error { reason: :missing, .. } {}
+
+  io.make_folders(folder)
+  io.update(file, wait: patience, contents => {
+    if contents is some(saved) { best.merge(decode(saved)) }
+    encode(best)
+  })
+
+  // An update that changes nothing writes nothing, so it wouldn't notice a read-only file.
+  _ = io.open_to_write(file, create: false)
+}
+
+fn decode(contents: [u8]) -> Best {
+  saved = json.decode_saved<Saved>(contents) catch _ { fail Damaged {} }
+  var best = Best.new()
+  for count in saved.best {
+    if count.hidden > Stage.of(count.night).herd_size() { fail Damaged {} }
+    best.raise(count.night, count.hidden)
+  }
+
+  best
+}
+
+fn encode(best: Best) -> List<u8> {
+  counts = best.counts.map((night, hidden) => Count { night, hidden })
+  "{json.encode(Saved { best: counts.sorted_by(count => count.night) })}\n".into_bytes()
+}

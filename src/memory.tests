@@ -1,0 +1,85 @@
+import system { FakeDisk, FakeEnv }
+
+fn home() -> FakeEnv {
+  var env = FakeEnv.new()
+  env.vars["HOME"] = "/home/maia"
+  env
+}
+
+with Env = home(), Fs, Disk, FileInfo, FileControl = FakeDisk.new()
+
+const file = "/home/maia/.local/share/backward-herd/best.json"
+
+fn best_of(counts: [(Number, Size)]) -> Best {
+  var best = Best.new()
+  for (number, hidden) in counts { best.raise(number, hidden) }
+  best
+}
+
+// What a game that has these counts of its own knows afterward, and whether it saved them.
+fn exchanged(counts: [(Number, Size)]) -> (Best, Bool) {
+  var best = best_of(counts)
+  is_saved = exchange(edit best)
+  (best, is_saved)
+}
+
+fn put(contents: Str) {
+  io.make_folders("/home/maia/.local/share/backward-herd")
+  io.save(file, contents)
+}
+
+test "the file has the higher of each night's counts, as README.md shows it" {
+  expect exchanged([]) == (Best.new(), true)
+  _ = exchanged([(42, 2), (1, 5)])
+  expect exchanged([(1, 0), (42, 3)]) == (best_of([(1, 5), (42, 3)]), true)
+  expect io.read_text(file) == `{"best":[{"night":1,"hidden":5},{"night":42,"hidden":3}]}` + "\n"
+}
+
+test "a damaged file is left alone, and none of its counts are used" {
+  contents = each(
+    "moo\n",
+    "",
+    `{}`,
+    `{"best":[{"night":2,"hidden":6},`,
+    `{"best":[{"night":2,"hidden":6}]}moo`,
+    `{"best":[{"night":2,"hidden":6}],"moo":1}`,
+    `{"best":[{"night":2,"hidden":6},{"night":1,"hidden":6}]}`,
+    `{"best":[{"night":2,"hidden":6},{"night":29,"hidden":6}]}`,
+    `{"best":[{"night":2,"hidden":6},{"night":59,"hidden":7}]}`,
+    `{"best":[{"night":2,"hidden":6},{"night":99,"hidden":9}]}`,
+    `{"best":[{"night":2,"hidden":6},{"night":1,"hidden":-1}]}`,
+    `{"best":[{"night":2,"hidden":6},{"night":1,"hidden":2.5}]}`,
+    `{"best":[{"night":2,"hidden":6},{"night":0,"hidden":1}]}`,
+    `{"best":[{"night":2,"hidden":6},{"night":100,"hidden":1}]}`,
+  )
+  put(contents)
+  expect exchanged([(1, 3)]) == (best_of([(1, 3)]), false)
+  expect io.read_text(file) == contents
+}
+
+test "a file that can't be written is still read, and the counts are saved once it can be" {
+  put(`{"best":[{"night":2,"hidden":6}]}`)
+  room = Fs.free_bytes
+  Fs.free_bytes = 0
+  var best = best_of([(1, 3)])
+  expect not exchange(edit best) and best == best_of([(1, 3), (2, 6)])
+  expect io.read_text(file) == `{"best":[{"night":2,"hidden":6}]}`
+  Fs.free_bytes = room
+  expect exchange(edit best) and exchanged([]).0 == best
+}
+
+test "with no home folder, nothing is saved" {
+  Env.vars.clear()
+  expect exchanged([(1, 3)]) == (best_of([(1, 3)]), false) and Fs.files.is_empty()
+}
+
+test "a power cut at any point in a save loses no earlier count" {
+  _ = exchanged([(1, 4), (2, 6)])
+  Disk.power_loss_after = each(0..14)
+  (_, is_saved) = exchanged([(1, 5), (3, 0)])
+  Disk.restart(each(0..10))
+  (found, can_save) = exchanged([])
+  expect can_save
+  expect found == best_of([(1, 5), (2, 6), (3, 0)])
+    or (not is_saved and found == best_of([(1, 4), (2, 6)]))
+}
