@@ -3,6 +3,7 @@ import random { Rng }
 import ./best { Best }
 import ./campaign { Number, Stage }
 import ./drover
+import ./memory
 import ./night { Action, Night }
 import ./question { Question }
 
@@ -17,16 +18,33 @@ pub type App {
   pub readonly driver: Driver = :player,
   // How many cells of Apollo's journey the ending has drawn so far.
   pub readonly traced: Size = 1,
-  pub readonly best: Best = Best.new(),
+  pub readonly best: Best,
+  // Whether the last try at saving the best counts worked.
+  pub readonly is_saving: Bool = true,
+  is_save_due: Bool = false,
   // This is asked on the rules page.
   pub question: Question? = none,
   is_reading_rules: Bool = true,
   seeds: Rng,
 }
 
-pub fn App.new(seed: u64) -> App {
-  stage = Stage.of(1)
-  App { stage, night: stage.begin(seed), seeds: random.new(seed) }
+pub fn App.new(seed: u64, take best: Best = Best.new()) -> App {
+  stage = Stage.of(best.next_night())
+  App { stage, night: stage.begin(seed), best, seeds: random.new(seed) }
+}
+
+// Takes up the campaign from the saved counts. It tries a save too, to warn the player in good
+// time.
+pub fn App.resume(seed: u64) -> App {
+  var best = Best.new()
+  is_saving = memory.exchange(edit best)
+  App { ..App.new(seed, best), is_saving }
+}
+
+pub fn App.save_if_due(edit self) {
+  if not @is_save_due { return }
+  @is_saving = memory.exchange(edit @best)
+  @is_save_due = false
 }
 
 pub fn App.page(self) -> Page {
@@ -65,9 +83,12 @@ pub fn App.go_on(edit self) {
 }
 
 pub fn App.play(edit self, action: Action) {
-  if @driver != :player { return }
+  if @driver != :player or @night.is_over() { return }
   @night.play(action)
-  if @night.is_over() { @best.raise(@stage.number(), @night.herd.count(:hidden)) }
+  if @night.is_over() {
+    @best.raise(@stage.number(), @night.herd.count(:hidden))
+    @is_save_due = true
+  }
 }
 
 // Plays the next action of the drive that's being watched.

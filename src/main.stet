@@ -20,6 +20,9 @@ fn run_on_screen(edit app: App) -> ui.Ending {
   (ending, received) = terminal.full_screen(time_to_stop, screen => with ScreenIo = screen.io() {
     ui.run(edit app, (edit draft, edit provider) => with ui.View = edit provider {
       view.show(edit draft)
+
+      // This comes before the screen is painted, so a count that the player sees has been saved.
+      draft.save_if_due()
     })
   })
 
@@ -30,7 +33,7 @@ fn run_on_screen(edit app: App) -> ui.Ending {
 
 fn main() -> u8 {
   _ = cli.read<Options>("hermes") catch e { return cli.report(e) }
-  var app = App.new(Random.bytes(8).load_le64(0))
+  var app = App.resume(Random.bytes(8).load_le64(0))
   ending = run_on_screen(edit app) catch e {
     return io.report(1, "hermes: can't use the terminal: {e}")
   }

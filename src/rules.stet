@@ -31,6 +31,10 @@ pub fn draw(edit frame: Frame, app: App) {
   frame.put_row(43, 20, [
     words("Won {app.best.won_count()} of {campaign.last}", palette.cave, bold: true),
   ])
+  if not app.is_saving {
+    frame.put_row(43, 21, [words("Best counts aren't being saved.", palette.alarm)])
+  }
+
   if app.question is some(asked) { frame.put_row(1, 22, question_line(asked)) }
 }
 

@@ -1,5 +1,6 @@
 // Types into the built program, PROGRAM, on a terminal of its own, and checks what it draws.
 import exec
+import io
 import net
 import settings
 import tasks
@@ -20,6 +21,8 @@ fn main() {
     output: :terminal,
     rows: 24,
     columns: 80,
+    // The script's own folder is empty, and keeps the game away from the real best counts.
+    settings: [exec.EnvVar { name: "HOME", value: "." }],
     input_permit: exec.any_input(),
   }
 
@@ -36,9 +39,17 @@ fn main() {
   wait_for(terminal, edit screen, "━")
   terminal.add("\r".bytes)
   wait_for(terminal, edit screen, "Night 2")
+
+  // The last night has the largest herd.
+  terminal.add("?n99\r{"z".repeat(200)}h{" ".repeat(250)}".bytes)
+  wait_for(terminal, edit screen, "You hid 8 of 8 cattle.")
   terminal.add("q".bytes)
 
   // Read to the end, since it can't end while the terminal's buffer is full.
   while tasks.limit_waits(10s, () => terminal.next()) is not none {}
   if not exec.wait_for_end(child) is :exited(0) { panic("it didn't end cleanly") }
+  saved = io.read_text(".local/share/backward-herd/best.json").trim()
+  if saved != `{"best":[{"night":1,"hidden":0},{"night":99,"hidden":0}]}` {
+    panic("it saved {saved}")
+  }
 }
