@@ -68,5 +68,8 @@ None.
 - A night that's restarted or quit before its end earns nothing. One that ends with none hidden has a best of 0.
 - A game learns of another game's counts when it starts, and whenever the player ends a night.
 - None of a damaged file's counts are used. Counts that couldn't be saved last until the program ends, and
-  are tried again whenever the player ends a night.
+  are tried again whenever the player ends a night, and on `q`.
+- The game tries a save as it starts, so that the rules page can warn of a file that can't be written.
+- A save waits two seconds for another game's to finish, and otherwise counts as failed. The one on `q`
+  waits as long as it takes.
 - In a terminal smaller than 80 by 24, the game waits and asks for more room. `q` or `Q` still quits.

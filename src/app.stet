@@ -47,6 +47,11 @@ pub fn App.save_if_due(edit self) {
   @is_save_due = false
 }
 
+// With no screen to freeze, this can wait its turn for as long as another game takes.
+pub fn App.save_on_leaving(edit self) {
+  if not @is_saving { @is_saving = memory.exchange(edit @best, wait: forever) }
+}
+
 pub fn App.page(self) -> Page {
   if @is_reading_rules {
     return if @question is none { :rules } else { :question }

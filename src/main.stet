@@ -38,6 +38,7 @@ fn main() -> u8 {
     return io.report(1, "hermes: can't use the terminal: {e}")
   }
 
+  if ending == :quit { app.save_on_leaving() }
   match ending {
     :quit => 0
     :interrupted => 130  // as a shell reports Ctrl-C

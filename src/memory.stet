@@ -14,19 +14,19 @@ Saved is Json { is_saved = true }
 data Damaged {}
 data NoHome {}
 
-// How long it waits for another game to finish saving. That one may have been suspended halfway,
-// and the screen is frozen meanwhile.
+// How long to wait for another game to finish saving, while the screen is frozen. That game may
+// have been stopped halfway.
 const patience = 2s
 
 // Adds the file's counts to these, and saves them all. Returns false if it couldn't save, in which
 // case the file is as it was.
-pub fn exchange(edit best: Best) -> Bool {
+pub fn exchange(edit best: Best, wait: Duration = patience) -> Bool {
   // A count that was earned just before a signal or a hangup is still saved.
-  as_cleanup(() => read_and_save(edit best)) catch _ { return false }
+  as_cleanup(() => read_and_save(edit best, wait)) catch _ { return false }
   true
 }
 
-fn read_and_save(edit best: Best) {
+fn read_and_save(edit best: Best, wait: Duration) {
   folder = settings.path("HOME/.local/share/backward-herd") else fail NoHome {}
   file: Path = "{folder}/best.json"
 
@@ -34,7 +34,7 @@ fn read_and_save(edit best: Best) {
   (best.merge(decode(io.read(file)))) catch io.Error { reason: :missing, .. } {}
 
   io.make_folders(folder)
-  io.update(file, wait: patience, contents => {
+  io.update(file, wait: wait, contents => {
     if contents is some(saved) { best.merge(decode(saved)) }
     encode(best)
   })

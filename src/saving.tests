@@ -1,7 +1,9 @@
 // These tests run whole games on one simulated machine, which begins with an empty home folder.
 import extra/tui
 import server/scenarios { HostProcess, becomes_true, read_file, start_command, write_file }
+import ./best { Best }
 import ./main
+import ./memory
 
 const win = "dddddddzsdzddssdadwccdsasaassaasssdddddddddddddwwwwwdwwddwddddddzsddsdsssddsw"
 const lose = "z".repeat(70)
@@ -92,18 +94,66 @@ test "the game plays on beside a damaged file, says so, and leaves it alone" wit
   })
 }
 
-test "a disk that fills up is reported, until a later night saves what was missed" with scenarios {
+test "a disk that fills up is reported, until a later night or a quit saves what was missed"
+    with scenarios {
   at_home(() => {
     first = new_game()
     scenarios.set_disk_fault(:full)
     press(first, "1{win}?", "Best counts aren't being saved.")
     scenarios.set_disk_fault(:ok)
-    press(first, "5{lose}?", "Pylos         hid 0")
-    expect not screen(first).contains("being saved")
-    quit(first)
+    if each(false, true) {
+      press(first, "5{lose}?", "Pylos         hid 0")
+      expect not screen(first).contains("being saved")
+      first.signal(:kill)
+    } else {
+      quit(first)
+    }
 
     second = new_game()
     expect screen(second).contains("Won 1 of 99")
     quit(second)
+  })
+}
+
+// Stands in for a game that ends a night and quits, so that many more races can be tried. It takes
+// the night and the count, and exits with 0 if they were saved.
+fn save_one() -> u8 {
+  [some(number), some(hidden)] = Env.args().map(arg => arg.to_int()) else panic("bad arguments")
+  var best = Best.new()
+  best.raise(number, hidden)
+  if memory.exchange(edit best) or memory.exchange(edit best, wait: forever) { 0 } else { 1 }
+}
+
+fn with_savers(scene: fn()) {
+  scenarios.run(save_one, autostart: false, settings: ["HOME=/home/maia"], scene)
+}
+
+fn is_saved(number: Int, hidden: Int) -> Bool {
+  read_file(saved_file) is some(text) and text.contains("\"night\":{number},\"hidden\":{hidden}")
+}
+
+test "a save at any point in another's loses neither count" with scenarios {
+  with_savers(() => {
+    if each(false, true) { _ = scenarios.run_command("2 6") }
+    scenarios.check_concurrent("1 5", each("1 3", "5 0"))
+  })
+}
+
+test "whatever fails while three games save at once, no count that was saved is lost"
+    with scenarios {
+  with_savers(() => {
+    expect scenarios.run_command("2 6").exit_code == 0
+    (lower, higher, other) = simulate(() => {
+      games = ["2 1", "1 5", "42 3"].map(count => start_command(count))
+      codes = games.map(game => game.wait_for_exit(20m))
+      (codes[0], codes[1], codes[2])
+    })
+
+    expect is_saved(2, 6) and lower is not none
+    if higher == 0 { expect is_saved(1, 5) }
+    if other == 0 { expect is_saved(42, 3) }
+
+    // Nothing that's left behind stops the next game.
+    expect scenarios.run_command("3 7").exit_code == 0 and is_saved(2, 6) and is_saved(3, 7)
   })
 }
