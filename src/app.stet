@@ -1,6 +1,6 @@
 // The game around the nights: which one is being played, and the best count for each.
 import random { Rng }
-import ./best { Best }
+import ./best { Best, never_falls }
 import ./campaign { Number, Stage }
 import ./drover
 import ./memory
@@ -27,6 +27,21 @@ pub type App {
   is_reading_rules: Bool = true,
   seeds: Rng,
 }
+  // **A best count never falls.**
+  claim every method { never_falls(old @best, @best) }
+
+  // **Watching earns nothing.** Only the player's own action or the saved file changes a best
+  // count.
+  claim every method except [play, save_if_due, save_on_leaving] { identical(@best, old @best) }
+
+  // The player never takes over a drive. Their night is one that they began, and only they move it
+  // on.
+  claim every method except [play] {
+    if @driver == :player {
+      @night.beat == 0
+        or (old @driver == :player and @stage == old @stage and identical(@night, old @night))
+    }
+  }
 
 pub fn App.new(seed: u64, take best: Best = Best.new()) -> App {
   stage = Stage.of(best.next_night())
@@ -88,6 +103,25 @@ pub fn App.go_on(edit self) {
 }
 
 pub fn App.play(edit self, action: Action) {
+  claim @driver == old @driver and @stage == old @stage
+  claim if @driver != :player { identical(self, old self) }
+
+  // **A new best is what the player hid,** on the night that this action ended.
+  claim every number: Number {
+    if @best.counts.get(number) != (old @best).counts.get(number) {
+      number == @stage.number()
+        and @night.is_over()
+        and @best.counts.get(number) == some(@night.herd.count(:hidden))
+    }
+  }
+
+  // **No finished night goes uncounted.**
+  claim if @driver == :player and @night.is_over() and not (old @night).is_over() {
+    @is_save_due
+      and @best.counts.get(@stage.number()) is some(kept)
+      and kept >= @night.herd.count(:hidden)
+  }
+
   if @driver != :player or @night.is_over() { return }
   @night.play(action)
   if @night.is_over() {
@@ -98,10 +132,22 @@ pub fn App.play(edit self, action: Action) {
 
 // Plays the next action of the drive that's being watched.
 pub fn App.watch_on(edit self) {
+  // **The drive obeys the player's rules.** It's just what the named action does to the night.
+  claim if old @driver != :player and not (old @night).is_over() {
+    @driver is :drover(some(action))
+      and if played(old @night, action) returns after { identical(@night, after) }
+  }
+
   if @driver == :player or @night.is_over() { return }
   action = drover.next_action(@night, @stage.good_plan())
   @night.play(action)
   @driver = :drover(action)
+}
+
+// Only the claim above uses this.
+fn played(take night: Night, action: Action) -> Night {
+  night.play(action)
+  night
 }
 
 pub fn App.is_tracing(self) -> Bool { @traced < @night.apollo.journey.size }

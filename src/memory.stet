@@ -3,7 +3,7 @@
 import io
 import json { Json }
 import settings
-import ./best { Best }
+import ./best { Best, never_falls }
 import ./campaign { Number, Stage }
 
 // The file holds, for example, {"best":[{"night":1,"hidden":5}]}.
@@ -21,6 +21,8 @@ const patience = 2s
 // Adds the file's counts to these, and saves them all. Returns false if it couldn't save, in which
 // case the file is as it was.
 pub fn exchange(edit best: Best, wait: Duration = patience) -> Bool {
+  claim never_falls(old best, best)
+
   // A count that was earned just before a signal or a hangup is still saved.
   as_cleanup(() => read_and_save(edit best, wait)) catch _ { return false }
   true
@@ -44,6 +46,10 @@ fn read_and_save(edit best: Best, wait: Duration) {
 }
 
 fn decode(contents: [u8]) -> Best {
+  claim if succeeds {
+    every number, hidden in result.counts { hidden <= Stage.of(number).herd_size() }
+  }
+
   saved = json.decode_saved<Saved>(contents) catch _ { fail Damaged {} }
   var best = Best.new()
   for count in saved.best {

@@ -83,3 +83,8 @@ test "a power cut at any point in a save loses no earlier count" {
   expect found == best_of([(1, 5), (2, 6), (3, 0)])
     or (not is_saved and found == best_of([(1, 4), (2, 6)]))
 }
+
+test "any counts that a player could earn read back the same" (tries: List<(Number, u8)>) {
+  counts = tries.map(((number, n)) => (number, Size(n % (Stage.of(number).herd_size() + 1))))
+  expect decode(encode(best_of(counts))) == best_of(counts)
+}
