@@ -1,5 +1,6 @@
 // Keeps the best counts in a file under the player's home folder, which other games may be using
 // too.
+import file_details
 import io
 import json { Json }
 import settings
@@ -32,8 +33,10 @@ fn read_and_save(edit best: Best, wait: Duration) {
   folder = settings.path("HOME/.local/share/backward-herd") else fail NoHome {}
   file: Path = "{folder}/best.json"
 
-  // A file that can't be written may still have counts to show.
-  (best.merge(decode(io.read(file)))) catch io.Error { reason: :missing, .. } {}
+  // A file that can't be written may still have counts to show. Reading a pipe would never end.
+  (best.merge(
+    decode(file_details.open_regular_file(file).read_all())
+  )) catch io.Error { reason: :missing, .. } {}
 
   io.make_folders(folder)
   io.update(file, wait: wait, contents => {

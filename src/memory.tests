@@ -68,6 +68,12 @@ test "a file that can't be written is still read, and the counts are saved once 
   expect exchange(edit best) and exchanged([]).0 == best
 }
 
+test "a pipe in the file's place doesn't hold the game up" {
+  io.make_folders("/home/maia/.local/share/backward-herd")
+  file_details.make_pipe(file, 0o600)
+  expect exchanged([(1, 3)]) == (best_of([(1, 3)]), false)
+}
+
 test "with no home folder, nothing is saved" {
   Env.vars.clear()
   expect exchanged([(1, 3)]) == (best_of([(1, 3)]), false) and Fs.files.is_empty()
