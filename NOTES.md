@@ -12,9 +12,9 @@ None.
 4. **The count is honest.** No cow is lost or counted twice, and a hidden cow stays hidden.
 5. **Nobody walks through a cliff,** and no two cows stand in one place.
 6. **Every night ends,** by dawn at the latest, with a map of the way that Apollo really walked.
-7. **Every night from 1 to 99 can be won,** and not by luck. A player who just follows the herd toward
-   the cave hides all of it in at least half of the tries by turning it at the right forks, and doesn't
-   by keeping either gait all night.
+7. **Every night from 1 to 99 can be won.** A player who just follows the herd toward the cave does better by
+   turning it at the right forks than by keeping either gait all night. From night 6 on, that player
+   hides it all in at least half of the tries, and doesn't with one gait.
 8. **The screen never says that Apollo is reading the tracks** while he's running to where he saw a cow.
 9. **It's playable without color.** With or without it, the cells that show as lit are just those whose
    prints he reads at a fork.
@@ -62,6 +62,7 @@ None.
   - Nights 60 to 99 have 8 cows and at least 4 forks, such a pass, and a loop in the canyons.
 - Any night can be chosen from the rules page, won or not. `n` takes two digits and ignores more, so `07`
   is night 7. An empty or zero number is refused and cleared, and `q` still quits from the question.
+- The rules page lists nights 1 to 5, and a later night only while it's the one that enter leads to.
 - Going on from night 99 leads to the rules, where enter begins night 1.
 - While watching, the advice line names the action that was just played. The last action isn't named,
   since it brings up the last map. Reading the rules keeps the drive's place, and choosing a night ends it.

@@ -1,6 +1,6 @@
 # Hermes and the Backward Herd
 
-A game for the terminal. You are the infant Hermes, and you have five nights in which to chase
+A game for the terminal. You are the infant Hermes, and you have 99 nights in which to chase
 Apollo's cattle into a cave. Apollo sets out after you at three times your speed, and at each fork he
 follows the hoofprints. A print points the way that the cow faced, so a herd that walks backward
 sends him down the wrong canyon. But backing cows are slow and they stumble, and rock takes no print,
@@ -19,10 +19,24 @@ same in either case.
 | `z` | Wait a beat |
 | `c` | Call the cows that you've overtaken, so that they go past you |
 | `r`, `?`, `q` | Restart the night, read the rules or choose a night, quit |
+| `1` to `5`, or `n` | On the rules page, begin one of the first five nights, or type any night's number |
+| `h` | On a night's last map, watch that night being won. Space plays each action, and `r` lets you try |
 
 At a fork, Apollo reads only the prints in the lit cells. Each is marked with a `:`, so the game can be
 played without color. The gold `☼` sign there shows which way he'll go if the prints stay as they
 are, and he sees no cow.
+
+Five nights tell the story, and the rest are in the Wilds of Arcadia. There the herd grows at night 30,
+when the road starts to leave forks over bare rock, and again at night 60, when the canyons start to loop.
+
+## Best counts
+A night's best count is saved as the night ends, in `~/.local/share/backward-herd/best.json`:
+
+    {"best":[{"night":1,"hidden":5},{"night":42,"hidden":3}]}
+
+A night is won when its best is the whole herd, and the game opens at the lowest one that isn't. Several
+games can be open at once. If the file is damaged or can't be written, the game leaves it alone, plays
+on, and says so on the rules page. Mend the file, or remove it to start afresh.
 
 ## What's proved
 These hold for any map and any keys. They don't show that the game can't stop with a panic.
@@ -50,20 +64,33 @@ These hold for any map and any keys. They don't show that the game can't stop wi
   That they start out so is checked as each map is read.
 - No night runs past dawn. Until it's over, each action takes one beat, but for turning the herd or
   walking into a cliff, which take none.
+- While the game runs, a best count never falls, whatever the file holds. It rises only by reading the
+  file, or to the number of cows hidden when the player's own action ends that night. Watching changes
+  none, and the player can't take over a watched night once its clock has started. What's written to the
+  file and read back is only tested.
+- Each step of a watched drive is one of the player's actions, and does to the night just what it would
+  do for the player. That the drive wins is checked as it's chosen, each time that `h` is pressed.
 
 ## What's only tested
+- On each of the 99 nights, a winning drive is found, starts from the player's own opening, and is the
+  same every time. The advice line's names for its actions are checked on four nights.
+- Each wild night has the herd, road, forks, grounds, rock and loop that it should, and a true hint. No
+  two nights have the same canyons, even mirrored, and a checksum holds the wilds as they are.
+- Saving, on a simulated disk: games that save at once, kills, power cuts, a full disk and damaged files.
 - Random and well-played nights run to their end without a panic, and Hermes moves one cell at a time.
 - The balance, on a few seeds of each night. A simple scripted player, one or two steps behind the last
   cow, can hide the whole herd by turning it at the right forks, and loses at least two cows if it keeps
   to one gait. A player that looks ahead for the quickest drive can't hide a whole herd with one gait
-  either, and no herd is fast enough to beat Apollo to the cave if he keeps to the road. This doesn't
-  mean that only turning can win: a false trail left at a trot is fair, and one test wins night 1 so.
+  either, though in the wilds it only tries a trot. No herd is fast enough to beat Apollo to the cave if
+  he keeps to the road. This doesn't mean that only turning can win: a false trail left at a trot is
+  fair, and one test wins night 1 so.
 - Each sign shows the way that Apollo then goes, and he has been everywhere before he starts his search
-  again. Both are tried on every map, over random prints and after random chases.
+  again. Both are tried on the first five maps and a sample of the wilds, over random prints and after
+  random chases.
 - The board and the last map are compared with the night, cell by cell. The lit color and the lit mark
-  are looked for in just the cells whose prints can sway Apollo at a fork, on every map.
+  are looked for in just the cells whose prints can sway Apollo at a fork, on the first five maps.
 - How cows behave, and that they move at all. A call gets a lone cow past Hermes wherever he stands,
   unless he has it boxed in.
 - The other screens and every key.
-- The maps in src/maps have the shape that Apollo's walking relies on, which src/trail.stet describes.
+- All 99 maps have the shape that Apollo's walking relies on, which src/trail.stet describes.
   That he can reach his goal is also checked at each step as the game runs.

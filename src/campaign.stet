@@ -10,7 +10,7 @@ import ./terrain
 pub const last = 99
 pub type Number = Int where 1 <= it <= last
 
-pub const wilds_title = "The Wilds of Arcadia"
+const wilds_title = "The Wilds of Arcadia"
 
 pub type Stage = chapter(Chapter) | wilds(WildNumber)
 

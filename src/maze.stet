@@ -1,6 +1,6 @@
 // The plan of a wild land: which clearings it has, and which of them are joined by passes.
 //
-// The nights in src/wilds.stet were chosen for the lands that their seeds give. So after any change
+// The nights in src/sites.stet were chosen for the lands that their seeds give. So after any change
 // to what this draws from `rng`, survey them again.
 import random { Rng }
 import ./grid { Cell, Heading, opposite }

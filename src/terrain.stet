@@ -1,7 +1,7 @@
 // Makes a wild land from a seed, by cutting a maze's canyons into the cliffs and spreading sand,
 // grass and rock through them. Not every seed gives a land that's worth playing.
 //
-// The nights in src/wilds.stet were chosen for the lands that their seeds give. So after any change
+// The nights in src/sites.stet were chosen for the lands that their seeds give. So after any change
 // to what this draws from `rng`, survey them again.
 import random { Rng }
 import ./chart { Chart }
