@@ -19,8 +19,7 @@ data NoHome {}
 // have been stopped halfway.
 const patience = 2s
 
-// Adds the file's counts to these, and saves them all. Returns false if it couldn't save, in which
-// case the file is as it was.
+// Adds the file's counts to these, and saves them all. Returns false if it couldn't save.
 pub fn exchange(edit best: Best, wait: Duration = patience) -> Bool {
   claim never_falls(old best, best)
 
@@ -33,10 +32,8 @@ fn read_and_save(edit best: Best, wait: Duration) {
   folder = settings.path("HOME/.local/share/backward-herd") else fail NoHome {}
   file: Path = "{folder}/best.json"
 
-  // A file that can't be written may still have counts to show. Reading a pipe would never end.
-  (best.merge(
-    decode(file_details.open_regular_file(file).read_all())
-  )) catch io.Error { reason: :missing, .. } {}
+  // A file that can't be written may still have counts to show.
+  best.merge(load(file))
 
   io.make_folders(folder)
   io.update(file, wait: wait, contents => {
@@ -46,6 +43,15 @@ fn read_and_save(edit best: Best, wait: Duration) {
 
   // An update that changes nothing writes nothing, so it wouldn't notice a read-only file.
   _ = io.open_to_write(file, create: false)
+}
+
+fn load(file: Path) -> Best {
+  // This refuses a pipe, which a plain read would wait on forever.
+  opened = file_details.open_regular_file(file) catch io.Error { reason: :missing, .. } {
+    return Best.new()
+  }
+
+  decode(opened.read_all())
 }
 
 fn decode(contents: [u8]) -> Best {
