@@ -88,7 +88,7 @@ These hold for any map and any keys. They don't show that the game can't stop wi
   again. Both are tried on the first five maps and a sample of the wilds, over random prints and after
   random chases.
 - The board and the last map are compared with the night, cell by cell. The lit color and the lit mark
-  are looked for in just the cells whose prints can sway Apollo at a fork, on the first five maps.
+  are looked for in just the cells whose prints can sway Apollo at a fork, on every map.
 - How cows behave, and that they move at all. A call gets a lone cow past Hermes wherever he stands,
   unless he has it boxed in.
 - The other screens and every key.

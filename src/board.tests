@@ -1,4 +1,5 @@
 import colors
+import ./campaign { Stage }
 import ./drover
 import ./story { Chapter }
 
@@ -59,8 +60,8 @@ fn expect_true_board(night: Night, read: Set<Cell>) {
 }
 
 // The night at every tenth beat, as a simple player drives the herd.
-fn moments(chapter: Chapter, plan: drover.Plan) -> List<Night> {
-  var night = chapter.begin(1), nights = List<Night>()
+fn moments(stage: Stage, plan: drover.Plan) -> List<Night> {
+  var night = stage.begin(1), nights = List<Night>()
   while not night.is_over() {
     if night.beat % 10 == 0 { nights.push(night) }
     night.play(drover.next_action(night, plan))
@@ -70,7 +71,7 @@ fn moments(chapter: Chapter, plan: drover.Plan) -> List<Night> {
 }
 
 test "the board shows every figure, sign, print and lit mark where it is, and the way it points" {
-  nights = moments(each(Chapter.all), each(drover.Plan.nowhere, drover.Plan.everywhere))
+  nights = moments(Stage.of(each(1..100)), each(drover.Plan.nowhere, drover.Plan.everywhere))
   read = cells_he_reads(nights[0].land)
   for night in nights { expect_true_board(night, read) }
 }
@@ -114,7 +115,7 @@ fn uncovered(night: Night) -> List<Look> {
 }
 
 test "the drawn board has a lit color in just the cells whose prints Apollo reads" {
-  nights = moments(each(Chapter.all), each(drover.Plan.nowhere, drover.Plan.everywhere))
+  nights = moments(Stage.of(each(1..100)), each(drover.Plan.nowhere, drover.Plan.everywhere))
   read = cells_he_reads(nights[0].land)
   for night in nights {
     var lit_colors = Set<Color>(), other_colors = Set<Color>()
@@ -137,7 +138,7 @@ test "the drawn board has a lit color in just the cells whose prints Apollo read
 test "a lit cell's characters are like no unlit cell's, and still show its print and any rock" {
   var lit_glyphs = Set<Text>(), other_glyphs = Set<Text>()
   for chapter in Chapter.all {
-    nights = moments(chapter, :nowhere) + moments(chapter, :everywhere)
+    nights = moments(:chapter(chapter), :nowhere) + moments(:chapter(chapter), :everywhere)
     read = cells_he_reads(nights[0].land)
     for night in nights {
       for look in uncovered(night) {
@@ -159,7 +160,7 @@ test "a lit cell's characters are like no unlit cell's, and still show its print
 
 test "the lit mark is never bold, and can be seen on its ground however few colors there are" {
   support = each(colors.ColorSupport.ansi16, colors.ColorSupport.ansi256)
-  nights = moments(each(Chapter.all), :nowhere)
+  nights = moments(:chapter(each(Chapter.all)), :nowhere)
   for look in uncovered(nights[nights.size - 1]).filter(look => look.glyph.ends_with(":")) {
     style = look.styles[1]
     expect not style.bold and rounded(style.color, support) != rounded(style.background, support)

@@ -1,3 +1,4 @@
+import ./campaign { Stage }
 import ./chart
 import ./drover
 import ./night { Hours }
@@ -64,7 +65,7 @@ fn has_walked(night: Night, from: Cell, to: Cell) -> Bool {
 }
 
 test "the map has a line just where he walked, in red where he strayed, and numbers his wrong turns" {
-  start = each(Chapter.all).begin(1)
+  start = Stage.of(each(1..100)).begin(1)
   plan =
     each(drover.Plan.nowhere, drover.Plan.everywhere, drover.Plan.at_forks(trail.forks(start.land)))
   night = drover.play_out(start, plan)
