@@ -1,7 +1,9 @@
 # Notes
 
 ## Open questions about the spec
-None.
+- **Should a drive that's taken over part way earn a best count?** The ticket that added `t` calls it "a night
+  of my own like any other". But then watching all but the last action would win any night, against rule 11,
+  which that ticket doesn't lift. So it earns a best only if it's taken over before its first beat.
 
 ## What must always hold
 1. **Apollo doesn't cheat.** Until he sees a cow, he picks his way only from the prints and from
@@ -19,11 +21,14 @@ None.
 9. **It's playable without color.** With or without it, the cells that show as lit are just those whose
    prints he reads at a fork.
 10. **The watched drive is a real win** under the player's own rules, and is the same every time.
-11. **A best count never falls, and is only ever a count that the player earned.** Watching earns nothing.
+11. **A best count never falls, and is only ever a count that the player earned.** Watching earns nothing,
+    and so nor does a night that was taken over after the drive had played a beat of it.
 12. **Saving loses nothing.** Two games that are open at once keep each other's counts, a kill loses no
     earlier count, and a file that's damaged is left alone.
 13. **A night's number always gives the same land, herd and head start.** No two nights have the same
     canyons, even mirrored, and any hint is true of its land.
+14. **Taking over a drive changes nothing on the board, and takes no time.** After it, the herd and Apollo obey
+    the same rules as in any other night.
 
 ## Other rules that a player would notice
 - Time passes only on a key.
@@ -66,6 +71,8 @@ None.
 - Going on from night 99 leads to the rules, where enter begins night 1.
 - While watching, the advice line names the action that was just played. The last action isn't named,
   since it brings up the last map. Reading the rules keeps the drive's place, and choosing a night ends it.
+- A night that was taken over part way has the usual last map, with its own count, beside the best as it stood.
+  For saving, it's a night that the player ended.
 - A night that's restarted or quit before its end earns nothing. One that ends with none hidden has a best of 0.
 - A game learns of another game's counts when it starts, and whenever the player ends a night.
 - None of a damaged file's counts are used. Counts that couldn't be saved last until the program ends, and
