@@ -21,6 +21,7 @@ same in either case.
 | `r`, `?`, `q` | Restart the night, read the rules or choose a night, quit |
 | `1` to `5`, or `n` | On the rules page, begin one of the first five nights, or type any night's number |
 | `h` | On a night's last map, watch that night being won. Space plays each action, and `r` lets you try |
+| `t` | While watching, take over the herd just where the drive has got to |
 
 At a fork, Apollo reads only the prints in the lit cells. Each is marked with a `:`, so the game can be
 played without color. The gold `☼` sign there shows which way he'll go if the prints stay as they
@@ -33,6 +34,8 @@ when the road starts to leave forks over bare rock, and again at night 60, when 
 A night's best count is saved as the night ends, in `~/.local/share/backward-herd/best.json`:
 
     {"best":[{"night":1,"hidden":5},{"night":42,"hidden":3}]}
+
+Watching earns nothing, so a drive that you take over counts only if you do so before its first beat.
 
 A night is won when its best is the whole herd, and the game opens at the lowest one that isn't. Several
 games can be open at once. If the file is damaged or can't be written, the game leaves it alone, plays
@@ -66,7 +69,7 @@ These hold for any map and any keys. They don't show that the game can't stop wi
   walking into a cliff, which take none.
 - While the game runs, a best count never falls, whatever the file holds. It rises only by reading the
   file, or to the number of cows hidden when the player's own action ends that night. Watching changes
-  none, and the player can't take over a watched night once its clock has started. What's written to the
+  none, and nor does a night that the player took over once its clock had started. What's written to the
   file and read back is only tested.
 - Each step of a watched drive is one of the player's actions, and does to the night just what it would
   do for the player. That the drive wins is checked as it's chosen, each time that `h` is pressed.

@@ -9,8 +9,11 @@ import ./question { Question }
 
 pub type Page = rules | question | night | watching | ending
 
-// Who drives the herd. While the player watches, this has the action that the drover played last.
-pub type Driver = player | drover(Action?)
+// Who drives the herd.
+pub type Driver =
+  | player               // from the night's first beat
+  | drover(Action?)      // while the player watches, with the action that it played last
+  | player_after_drover  // who took over part way, and so earns no best count
 
 pub type App {
   pub readonly stage: Stage,
@@ -34,8 +37,8 @@ pub type App {
   // count.
   claim every method except [play, save_if_due, save_on_leaving] { identical(@best, old @best) }
 
-  // The player never takes over a drive. Their night is one that they began, and only they move it
-  // on.
+  // A night that can earn a best is one that the player has had from its first beat, and only they
+  // move it on.
   claim every method except [play] {
     if @driver == :player {
       @night.beat == 0
@@ -72,7 +75,7 @@ pub fn App.page(self) -> Page {
     return if @question is none { :rules } else { :question }
   }
 
-  if @night.is_over() { :ending } else if @driver == :player { :night } else { :watching }
+  if @night.is_over() { :ending } else if @driver is :drover(_) { :watching } else { :night }
 }
 
 pub fn App.open_rules(edit self) { @is_reading_rules = true }
@@ -104,7 +107,8 @@ pub fn App.go_on(edit self) {
 
 pub fn App.play(edit self, action: Action) {
   claim @driver == old @driver and @stage == old @stage
-  claim if @driver != :player { identical(self, old self) }
+  claim if @driver is :drover(_) { identical(self, old self) }
+  claim if @driver != :player { identical(@best, old @best) }
 
   // **A new best is what the player hid,** on the night that this action ended.
   claim every number: Number {
@@ -122,10 +126,10 @@ pub fn App.play(edit self, action: Action) {
       and kept >= @night.herd.count(:hidden)
   }
 
-  if @driver != :player or @night.is_over() { return }
+  if @driver is :drover(_) or @night.is_over() { return }
   @night.play(action)
   if @night.is_over() {
-    @best.raise(@stage.number(), @night.herd.count(:hidden))
+    if @driver == :player { @best.raise(@stage.number(), @night.herd.count(:hidden)) }
     @is_save_due = true
   }
 }
@@ -133,18 +137,24 @@ pub fn App.play(edit self, action: Action) {
 // Plays the next action of the drive that's being watched.
 pub fn App.watch_on(edit self) {
   // **The drive obeys the player's rules.** It's just what the named action does to the night.
-  claim if old @driver != :player and not (old @night).is_over() {
+  claim if old @driver is :drover(_) and not (old @night).is_over() {
     @driver is :drover(some(action))
       and if played(old @night, action) returns after { identical(@night, after) }
   }
 
-  if @driver == :player or @night.is_over() { return }
+  if @driver is not :drover(_) or @night.is_over() { return }
   action = drover.next_action(@night, @stage.good_plan())
   @night.play(action)
   @driver = :drover(action)
 }
 
-// Only the claim above uses this.
+// Hands the drive that's being watched to the player, just where it has got to.
+pub fn App.take_over(edit self) {
+  if @page() != :watching { return }
+  @driver = if @night.beat == 0 { :player } else { :player_after_drover }
+}
+
+// Only claims use this.
 fn played(take night: Night, action: Action) -> Night {
   night.play(action)
   night

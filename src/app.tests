@@ -80,3 +80,24 @@ test "on every night, the watched drive is the same win, under the rules that th
   app.play(:wait)
   expect app.best.counts.is_empty()
 }
+
+test "wherever a drive is taken over, the same actions finish it alike, and earn only from its start" {
+  set_time_limit(120s)
+  var watched = App.new(1), taken = List<App>()
+  watched.begin(each(1, 6, 99))
+  watched.watch()
+  while watched.page() == :watching {
+    var app = copy watched
+    app.take_over()
+    expect app.page() == :night and state_of(app.night) == state_of(watched.night)
+    taken.push(app)
+
+    watched.watch_on()
+    :drover(some(action)) = watched.driver else panic("no action was played")
+    for edit earlier in taken { earlier.play(action) }
+  }
+
+  expect taken.all(app => app.page() == :ending and state_of(app.night) == state_of(watched.night))
+  expect taken[0].best.is_won(watched.stage.number())
+  expect taken[1..].all(app => app.best.counts.is_empty())
+}

@@ -36,7 +36,7 @@ table key_help(page: Page) -> [(Str, Str)] {
   :rules    => [("enter", "play"), ("1-5", "choose a night"), ("n", "any night, up to 99"), ("q", "quit")]
   :question => [("enter", "begin"), ("backspace", "erase"), ("escape", "back"), ("q", "quit")]
   :night    => [("arrows", "walk"), ("space", "turn herd"), ("z", "wait"), ("c", "call"), ("r", "restart"), ("?", "rules"), ("q", "quit")]
-  :watching => [("space", "next action"), ("r", "play it yourself"), ("?", "rules"), ("q", "quit")]
+  :watching => [("space", "next action"), ("t", "take over"), ("r", "play it yourself"), ("?", "rules"), ("q", "quit")]
   :ending   => [("enter", "go on"), ("r", "try again"), ("h", "watch a win"), ("?", "rules"), ("q", "quit")]
 }
 
@@ -79,7 +79,10 @@ fn handle_events(edit app: App) {
     :night => for (key, action) in action_keys {
       if is_pressed(key) { app.play(action) }
     }
-    :watching => if is_pressed(:char(' ')) { app.watch_on() }
+    :watching => {
+      if is_pressed(:char(' ')) { app.watch_on() }
+      if is_pressed(:char('t')) { app.take_over() }
+    }
     :ending => {
       if app.is_tracing() and ui.every("trace", trace_time) { app.trace_on() }
       if is_pressed(:enter) { app.go_on() }
@@ -145,7 +148,7 @@ fn draw_night(edit frame: Frame, app: App) {
   frame.put_row(27, rows - 3, [status.pursuit(app.night)])
   status.put_right(edit frame, rows - 3, status.moon(app.night))
   advice = match app.driver {
-    :player => status.advice(app.night, app.stage.hint())
+    :player | :player_after_drover => status.advice(app.night, app.stage.hint())
     :drover(played) => status.commentary(played)
   }
 

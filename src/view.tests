@@ -375,3 +375,76 @@ test "the top line has the night's own best once it has one, and the rules page 
   expect screen_after("{win}\r{lose}?").contains("Won 1 of 99")
   expect not screen_after("{win}\r").contains("best")
 }
+
+// The screen's lines once night 1 has been lost, its drive begun, and these keys typed.
+fn lines_after_watch(keys: Str) -> List<Text> {
+  screen_after("{lose}h{keys}").lines().map(line => copy line.trim())
+}
+
+test "t takes over a drive, and changes only the advice and help lines" {
+  (watching, taken) = (lines_after_watch("   "), lines_after_watch("   t"))
+  expect watching[22] == "Watching: walk east." and watching[21].contains("Apollo sets out in 31.")
+  expect watching[23] == "space next action  t take over  r play it yourself  ? rules  q quit"
+  expect taken[..22] == watching[..22]
+  expect taken[22] == "Walk the herd backward out of the first fork, and watch the ☼ sign there."
+  expect taken[23].contains("space turn herd") and taken[23] == screen_after("").lines()[23].trim()
+}
+
+test "the player walks on from where the drive had got to" {
+  screen = screen_after("{lose}h   tddd")
+  expect screen.contains("Apollo sets out in 28.")
+  expect screen.lines()[1..] == screen_after("wddddd").lines()[1..]
+}
+
+test "a herd that's taken over keeps its gait, until space turns it" {
+  (keys, gait) = each(("", "walks BACKWARD"), ("T", "walks BACKWARD"), ("T ", "trots forward"))
+  line = lines_after_watch("{" ".repeat(11)}{keys}")[21]
+  expect line.contains("The herd {gait}.") and line.contains("Apollo sets out in 24.")
+}
+
+test "t on the rules page leaves a drive alone, and reading the rules doesn't hand one back" {
+  expect lines_after_watch("   ?{each("t", "nt")}")[..22] == lines_after_watch("   ?")[..22]
+  expect lines_after_watch("   ?t\r") == lines_after_watch("   ")
+  screen = screen_after("{lose}h   ?t\rt?\rz")
+  expect screen.contains("Apollo sets out in 30.") and not screen.contains("Watching")
+}
+
+test "r begins a night that was taken over afresh, and t does nothing in the player's own night" {
+  restarted = "{lose}h{" ".repeat(11)}tr"
+  expect screen_after(restarted).lines()[1..] == screen_after("").lines()[1..]
+  expect screen_after(restarted).contains("Apollo sets out in 34.")
+  expect screen_after("{restarted}ddd").contains("Apollo sets out in 31.")
+  expect screen_after("{restarted}dddt") == screen_after("{restarted}ddd")
+  expect lines_after_watch("   tdt") == lines_after_watch("   td")
+}
+
+test "a drive that's taken over at once earns a best, and h then shows the same drive" {
+  won = lines_after_watch("t{win}")
+  expect won[21].contains("You hid 5 of 5 cattle.") and won[0].contains("best 5")
+  expect lines_after_watch("t{win}t") == won
+  again = lines_after_watch("t{win}th   ")
+  expect again[22] == "Watching: walk east." and again[21].contains("Apollo sets out in 31.")
+  expect again[1..] == lines_after_watch("   ")[1..]
+}
+
+test "a drive that's taken over part way has the usual last map, and leads on from it as ever" {
+  ended = "{lose}h   t{lose}"
+  expect screen_after(ended) == screen_after("{lose}rwdd{lose}")
+  expect screen_after("{ended}h   ") == screen_after("{lose}h   ")
+  expect screen_after("{ended}r{win}").contains("best 5")
+  expect screen_after("{ended}\r").contains("Night 2 ")
+}
+
+test "t does nothing on the last map of a drive that was watched to its end" {
+  watched = " ".repeat(250)
+  expect lines_after_watch("{watched}tz ") == lines_after_watch(watched)
+}
+
+test "a drive in the wilds can be taken over too" {
+  watched = "?n42\r{lose}h     "
+  expect screen_after(watched).contains("Watching: walk south.")
+  expect screen_after(watched).contains("Apollo sets out in 30.")
+  lines = screen_after("{watched}tz").lines()
+  expect lines[21].contains("Apollo sets out in 29.")
+  expect lines[22].starts_with(" The road leaves a fork over bare rock")
+}
