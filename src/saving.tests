@@ -64,6 +64,33 @@ test "a watched win isn't saved" with scenarios {
   })
 }
 
+// The keys for night 1's watched drive, after its first action, which is a step north.
+const rest_of_drive =
+  "ddddddddd ddwdzazazs z ssz szsddsaaaaassadsssdddddddddddddwwwwwddwwdwdddddddddssdsddsss"
+
+test "a win that's taken over is saved only if the drive hadn't begun" with scenarios {
+  at_home(() => {
+    (keys, hidden) = each(("tw", 5), (" t", 0))
+    first = new_game()
+    press(first, "1{lose}h{keys}{rest_of_drive}", "You hid 5 of 5 cattle.")
+    expect screen(first).contains("best {hidden}")
+    quit(first)
+    expect is_saved(1, hidden)
+  })
+}
+
+test "ending a night that was taken over part way tries a failed save again" with scenarios {
+  at_home(() => {
+    game = new_game()
+    scenarios.set_disk_fault(:full)
+    press(game, "1{win}?", "Best counts aren't being saved.")
+    scenarios.set_disk_fault(:ok)
+    press(game, "\rh   t{lose}", "You hid 0 of 5 cattle.")
+    expect is_saved(1, 5)
+    quit(game)
+  })
+}
+
 test "two games that are killed keep each other's counts" with scenarios {
   at_home(() => {
     (first, second) = (new_game(), new_game())

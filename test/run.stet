@@ -43,6 +43,14 @@ fn main() {
   // The last night has the largest herd.
   terminal.add("?n99\r{"z".repeat(200)}h{" ".repeat(250)}".bytes)
   wait_for(terminal, edit screen, "You hid 8 of 8 cattle.")
+
+  // Its drive is taken over, and the herd is then left to Apollo.
+  terminal.add("h   ".bytes)
+  wait_for(terminal, edit screen, "t take over")
+  terminal.add("t ".bytes)
+  wait_for(terminal, edit screen, "The herd walks BACKWARD.")
+  terminal.add("z".repeat(200).bytes)
+  wait_for(terminal, edit screen, "You hid 0 of 8 cattle.")
   terminal.add("q".bytes)
 
   // Read to the end, since it can't end while the terminal's buffer is full.
