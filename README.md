@@ -73,6 +73,9 @@ These hold for any map and any keys. They don't show that the game can't stop wi
   file and read back is only tested.
 - Each step of a watched drive is one of the player's actions, and does to the night just what it would
   do for the player. That the drive wins is checked as it's chosen, each time that `h` is pressed.
+- A drive can be taken over at any point while it's being watched, and that changes nothing in the night,
+  not even its clock. Each of the player's actions then does just what it does in any other night, and
+  the drive plays no more. The `t` key itself, and the screen after it, are only tested.
 
 ## What's only tested
 - On each of the 99 nights, a winning drive is found, starts from the player's own opening, and is the

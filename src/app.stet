@@ -108,6 +108,13 @@ pub fn App.go_on(edit self) {
 pub fn App.play(edit self, action: Action) {
   claim @driver == old @driver and @stage == old @stage
   claim if @driver is :drover(_) { identical(self, old self) }
+
+  // **The rules are the same after taking over.** The night gets just what the action does to it.
+  claim if @driver is not :drover(_) and not (old @night).is_over() {
+    if played(old @night, action) returns after { identical(@night, after) }
+  }
+
+  // **Finishing what the drover began earns nothing.**
   claim if @driver != :player { identical(@best, old @best) }
 
   // **A new best is what the player hid,** on the night that this action ended.
@@ -119,7 +126,7 @@ pub fn App.play(edit self, action: Action) {
     }
   }
 
-  // **No finished night goes uncounted.**
+  // **No finished night goes uncounted,** if the player has had it from its first beat.
   claim if @driver == :player and @night.is_over() and not (old @night).is_over() {
     @is_save_due
       and @best.counts.get(@stage.number()) is some(kept)
@@ -142,6 +149,9 @@ pub fn App.watch_on(edit self) {
       and if played(old @night, action) returns after { identical(@night, after) }
   }
 
+  // It never moves a night that the player has, so there's no handing one back.
+  claim if old @driver is not :drover(_) { identical(self, old self) }
+
   if @driver is not :drover(_) or @night.is_over() { return }
   action = drover.next_action(@night, @stage.good_plan())
   @night.play(action)
@@ -150,6 +160,15 @@ pub fn App.watch_on(edit self) {
 
 // Hands the drive that's being watched to the player, just where it has got to.
 pub fn App.take_over(edit self) {
+  // **Taking over changes nothing on the board, and takes no time.**
+  claim identical(@night, old @night) and @stage == old @stage
+
+  // It always works while a drive is being watched, and does nothing anywhere else.
+  claim if (old self).page() == :watching { @page() == :night } else { identical(self, old self) }
+
+  // A player who has had no help can still earn a best.
+  claim if (old self).page() == :watching and @night.beat == 0 { @driver == :player }
+
   if @page() != :watching { return }
   @driver = if @night.beat == 0 { :player } else { :player_after_drover }
 }
