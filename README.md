@@ -42,40 +42,41 @@ games can be open at once. If the file is damaged or can't be written, the game 
 on, and says so on the rules page. Mend the file, or remove it to start afresh.
 
 ## What's proved
-These hold for any map and any keys. They don't show that the game can't stop with a panic.
-- In a beat when no cow is in plain sight of Apollo, where he walks and how long he stops depend only
-  on the ground, the prints and his own search so far, wherever the herd, Hermes and the cave are.
-  The one exception is that he doesn't move once the last cow is in.
+These hold on any map, whatever the player does. They're about the game's rules: which key does what, and
+what's drawn on the screen, are only tested. Nor do they show that the game can't stop with a panic.
+- While Apollo sees no cow, where he walks and how long he stops depend only on the ground, the prints,
+  his own search so far and where he last saw a cow. Where the herd, Hermes and the cave are makes no
+  difference, except that he stops once the last cow is in.
 - When he looks, he sees the nearest loose cow that's within six steps and has no cliff in the
-  rectangle between them, in any direction, and nothing else. He then steps nearer to it, or takes it
-  back if it's beside him. That he looks before each step, and his pace in a chase, are only tested.
-- From a step that he takes toward a cow until he gets to where he saw it, the line about him is never
-  "Apollo is reading the tracks." What it says instead, and drawing it, are only tested.
-- At a fork he picks an unsearched pass whose six cells score highest, with one for each print that
-  leads on and less one for each that points back. He steps that way, and keeps on for the next
-  clearing unless he sees a cow. He never picks a pass where prints point back and none lead on, while
-  he has an unsearched one with no print pointing back. Finding the passes, remembering which he has
-  searched, breaking a tie and retracing his steps are only tested.
+  rectangle between them, and nothing else. He then steps nearer to it, or takes it back if it's beside
+  him. That he looks before each step, and his pace in a chase, are only tested.
+- While he runs to where he saw a cow, the line about him is never "Apollo is reading the tracks."
+- When he chooses at a fork, he takes an unsearched pass whose six cells score highest: one for each print
+  that leads on, less one for each that points back. He keeps on to the next clearing unless he sees a cow.
+  That he stops to choose at each fork is only tested, as are finding the passes, remembering which he has
+  searched, breaking a tie and retracing his steps.
+- The trick works. He never chooses a pass where prints point back and none lead on, while he has an
+  unsearched one with no print pointing back.
 - In a beat, a cow takes at most one step, facing ahead at a trot and behind when it's backing. If it
   leaves sand or grass, its print there points the way it faced, in place of the old one. Nothing else
   in a night changes a print, and rock never has one.
 - No cow appears, vanishes or is counted twice. A cow is hidden just when it's in the cave, and it
-  stays so. Apollo takes back only a cow that's beside him. Showing the counts is only tested.
+  stays so. Apollo takes back only a cow that's beside him.
 - Apollo's recorded journey has every step that he took, with no jumps, and he never steps into a
-  cliff. Drawing it, and counting his wrong turns, are only tested.
-- Hermes and the cows never stand in a cliff, and no two of them share a cell while the cows are loose.
-  That they start out so is checked as each map is read.
-- No night runs past dawn. Until it's over, each action takes one beat, but for turning the herd or
-  walking into a cliff, which take none.
-- While the game runs, a best count never falls, whatever the file holds. It rises only by reading the
-  file, or to the number of cows hidden when the player's own action ends that night. Watching changes
-  none, and nor does a night that the player took over once its clock had started. What's written to the
-  file and read back is only tested.
-- Each step of a watched drive is one of the player's actions, and does to the night just what it would
-  do for the player. That the drive wins is checked as it's chosen, each time that `h` is pressed.
-- A drive can be taken over at any point while it's being watched, and that changes nothing in the night,
-  not even its clock. Each of the player's actions then does just what it does in any other night, and
-  the drive plays no more. The `t` key itself, and the screen after it, are only tested.
+  cliff. Counting his wrong turns is only tested.
+- Hermes and the loose cows never stand in a cliff or share a cell. That they start out so is checked
+  as each map is read.
+- No night runs past dawn. Until it's over, each action takes one beat, except that turning the herd
+  and walking into a cliff take none.
+- While the game runs, a best count never falls, whatever the file holds. Play can raise one only to the
+  number of cows hidden, as the player ends that night. Watching raises none, and nor does a night that
+  was taken over after its first beat. Saving is only tested: both that the file keeps every count, and
+  that a save raises a best only to a count that it found in the file.
+- Each step of a watched drive is one of the player's actions, and does just what it would do for the
+  player. That the drive you see is a win is only tested.
+- A watched drive can be taken over at any point, and that changes nothing in the night, not even its
+  clock. While the player has the herd, each action does just what it does in any other night, and the
+  drive plays none. That nothing hands the herd back to the drive is only tested.
 
 ## What's only tested
 - On each of the 99 nights, a winning drive is found, starts from the player's own opening, and is the
