@@ -142,6 +142,27 @@ test "a disk that fills up is reported, until a later night or a quit saves what
   })
 }
 
+test "a game that starts on a full disk says so, and still shows the saved counts" with scenarios {
+  at_home(() => {
+    first = new_game()
+    press(first, "\r{win}", "best 5")
+    quit(first)
+    before = read_file(saved_file)
+
+    scenarios.main_host().edit_disk(disk => disk.max_file_size = 0)
+    second = new_game()
+    expect screen(second).contains("Won 1 of 99")
+    expect screen(second).contains("Best counts aren't being saved.")
+    quit(second)
+    expect read_file(saved_file) == before
+
+    scenarios.main_host().edit_disk(disk => disk.max_file_size = 1 << 30)
+    third = new_game()
+    expect not screen(third).contains("being saved")
+    quit(third)
+  })
+}
+
 // Stands in for a game that ends a night and quits, so that many more races can be tried. It takes
 // the night and the count, and exits with 0 if they were saved.
 fn save_one() -> u8 {
