@@ -8,6 +8,7 @@ fn home() -> FakeEnv {
 
 with Env = home(), Fs, Disk, FileInfo, FileControl = FakeDisk.new()
 
+const folder = "/home/maia/.local/share/backward-herd"
 const file = "/home/maia/.local/share/backward-herd/best.json"
 
 fn best_of(counts: [(Number, Size)]) -> Best {
@@ -24,7 +25,7 @@ fn exchanged(counts: [(Number, Size)]) -> (Best, Bool) {
 }
 
 fn put(contents: Str) {
-  io.make_folders("/home/maia/.local/share/backward-herd")
+  io.make_folders(folder)
   io.save(file, contents)
 }
 
@@ -69,7 +70,7 @@ test "a file that can't be written is still read, and the counts are saved once 
 }
 
 test "a pipe in the file's place doesn't hold the game up" {
-  io.make_folders("/home/maia/.local/share/backward-herd")
+  io.make_folders(folder)
   file_details.make_pipe(file, 0o600)
   expect exchanged([(1, 3)]) == (best_of([(1, 3)]), false)
 }
@@ -93,4 +94,47 @@ test "a power cut at any point in a save loses no earlier count" {
 test "any counts that a player could earn read back the same" (tries: List<(Number, u8)>) {
   counts = tries.map(((number, n)) => (number, Size(n % (Stage.of(number).herd_size() + 1))))
   expect decode(encode(best_of(counts))) == best_of(counts)
+}
+
+// A size is in bytes beyond what the file has now.
+type Obstacle =
+  | largest_file(Int)
+  | free_space(Int)
+  | no_writes
+  | no_syncs
+  | read_only_file
+  | read_only_folder
+
+fn set_up(obstacle: Obstacle) {
+  size = io.read(file).size
+  match obstacle {
+    :largest_file(more) => Fs.max_file_size = size + more
+    :free_space(more) => Fs.free_bytes = size + more
+    :no_writes => Fs.fullness = :full
+    :no_syncs => Fs.syncs_before_failure = 0
+    :read_only_file => file_details.chmod(file, 0o444)
+    :read_only_folder => file_details.chmod(folder, 0o555)
+  }
+}
+
+test "whatever is in the way, a save with nothing new works just when a new best could be saved" {
+  counts = List.filled_by(each(0, 1, 40, 98), i => (Number(i + 1), Size(5)))
+  _ = exchanged(counts)
+  before = copy Fs.files
+  more = each(-12, 0, 22, 23, 24, 100)
+  set_up(
+    each(
+      Obstacle.largest_file(more),
+      :free_space(more),
+      :no_writes,
+      :no_syncs,
+      :read_only_file,
+      :read_only_folder,
+    )
+  )
+
+  (found, can_save) = exchanged([])
+  expect found == best_of(counts) and Fs.files == before
+  _ = exchanged([(99, 8)])
+  expect can_save == load(file).is_won(99)
 }
