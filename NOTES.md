@@ -77,7 +77,8 @@
 - A game learns of another game's counts when it starts, and whenever the player ends a night.
 - None of a damaged file's counts are used. Counts that couldn't be saved last until the program ends, and
   are tried again whenever the player ends a night, and on `q`.
-- The game tries a save as it starts, so that the rules page can warn of a file that can't be written.
+- The game tries a save as it starts. Any save that has nothing new also writes and removes a trial file with one
+  more night's count, beside the real one, and fails if it can't. So the rules page warns of a full disk in good time.
 - A save waits two seconds for another game's to finish, and otherwise counts as failed. The one on `q`
   waits as long as it takes.
 - In a terminal smaller than 80 by 24, the game waits and asks for more room. `q` or `Q` still quits.

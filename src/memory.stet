@@ -19,7 +19,11 @@ data NoHome {}
 // have been stopped halfway.
 const patience = 2s
 
-// Adds the file's counts to these, and saves them all. Returns false if it couldn't save.
+// Begins the name of a file that's written only to see whether it can be.
+const trial_prefix = ".trial-"
+
+// Adds the file's counts to these, and saves them all. Returns false if it couldn't save, or if it
+// had nothing new and couldn't have saved a new best.
 pub fn exchange(edit best: Best, wait: Duration = patience) -> Bool {
   claim never_falls(old best, best)
 
@@ -33,7 +37,9 @@ fn read_and_save(edit best: Best, wait: Duration) {
   file: Path = "{folder}/best.json"
 
   // A file that can't be written may still have counts to show.
-  best.merge(load(file))
+  found = load(file)
+  best.merge(found)
+  has_news = best != found
 
   io.make_folders(folder)
   io.update(file, wait: wait, contents => {
@@ -41,8 +47,26 @@ fn read_and_save(edit best: Best, wait: Duration) {
     encode(best)
   })
 
-  // An update that changes nothing writes nothing, so it wouldn't notice a read-only file.
+  // An update that changes nothing writes nothing, so it wouldn't notice a full disk.
+  if not has_news { rehearse(folder, file, best) }
+}
+
+// Fails if the file couldn't take a count for one more night, and leaves it as it is.
+fn rehearse(folder: Path, file: Path, take best: Best) {
+  for number in reverse 1..=campaign.last {
+    if not best.counts.has(number) {
+      best.raise(number, 0)
+      break
+    }
+  }
+
   _ = io.open_to_write(file, create: false)
+  io.stage(file, encode(best), at: "{folder}/{trial_prefix}{Random.below(1 << 48)}")
+
+  // This also removes any that a killed game left behind.
+  for name in io.list_names(folder) {
+    if name.starts_with(trial_prefix) { io.remove("{folder}/{name}", durable: false) }
+  }
 }
 
 fn load(file: Path) -> Best {

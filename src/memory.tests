@@ -8,7 +8,7 @@ fn home() -> FakeEnv {
 
 with Env = home(), Fs, Disk, FileInfo, FileControl = FakeDisk.new()
 
-const folder = "/home/maia/.local/share/backward-herd"
+const folder: Path = "/home/maia/.local/share/backward-herd"
 const file = "/home/maia/.local/share/backward-herd/best.json"
 
 fn best_of(counts: [(Number, Size)]) -> Best {
@@ -137,4 +137,12 @@ test "whatever is in the way, a save with nothing new works just when a new best
   expect found == best_of(counts) and Fs.files == before
   _ = exchanged([(99, 8)])
   expect can_save == load(file).is_won(99)
+}
+
+test "a trial file that a killed game left behind is removed, and nothing else is" {
+  _ = exchanged([(1, 5)])
+  io.save("{folder}/best.json.bak", "moo")
+  before = copy Fs.files
+  io.save("{folder}/.trial-7", "moo")
+  expect exchanged([]).1 and Fs.files == before
 }

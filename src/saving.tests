@@ -187,6 +187,13 @@ test "a save at any point in another's loses neither count" with scenarios {
   })
 }
 
+test "two saves with nothing new don't get in each other's way" with scenarios {
+  with_savers(() => {
+    _ = scenarios.run_command("2 6")
+    scenarios.check_concurrent("2 6", each("2 1", "5 0"))
+  })
+}
+
 test "whatever fails while three games save at once, no count that was saved is lost"
     with scenarios {
   with_savers(() => {
