@@ -8,6 +8,8 @@ import ./memory
 const win = "dddddddzsdzddssdadwccdsasaassaasssdddddddddddddwwwwwdwwddwddddddzsddsdsssddsw"
 const lose = "z".repeat(70)
 const saved_file = "/home/maia/.local/share/backward-herd/best.json"
+const cut_short = `{"best":[`
+const lost = "hermes: your new best counts weren't saved."
 
 fn at_home(scene: fn()) {
   scenarios.run(main.main, autostart: false, settings: ["HOME=/home/maia"], scene)
@@ -31,9 +33,22 @@ fn new_game() -> HostProcess {
   game
 }
 
-fn quit(game: HostProcess) {
+// The text that has been printed since the screen closed.
+fn printed(game: HostProcess) -> Text {
+  expect game.terminal_output().contains("\x1b[?1049l")
+  screen(game).trim()
+}
+
+fn quit(game: HostProcess, expected: Str = "") {
   game.type_text("q")
-  expect game.wait_for_exit(5s) == 0
+  expect game.wait_for_exit(5s) == 0 and printed(game) == expected
+}
+
+fn help_line(game: HostProcess) -> Text { screen(game).lines()[23] }
+
+// As `ulimit -f 0` does.
+fn refuse_writes(is_refused: Bool = true) {
+  scenarios.main_host().edit_disk(disk => disk.max_file_size = if is_refused { 0 } else { 1 << 30 })
 }
 
 test "a new run has the best count, and enter begins the lowest night that isn't won"
@@ -116,7 +131,7 @@ test "the game plays on beside a damaged file, says so, and leaves it alone" wit
     expect screen(game).contains("Won 0 of 99")
     press(game, "1{win}?", "Won 1 of 99")
     expect screen(game).contains("Best counts aren't being saved.")
-    quit(game)
+    quit(game, lost)
     expect read_file(saved_file) == "moo\n"
   })
 }
@@ -146,20 +161,66 @@ test "a game that starts on a full disk says so, and still shows the saved count
   at_home(() => {
     first = new_game()
     press(first, "\r{win}", "best 5")
+    expect help_line(first).ends_with("q quit")
     quit(first)
     before = read_file(saved_file)
 
-    scenarios.main_host().edit_disk(disk => disk.max_file_size = 0)
+    refuse_writes()
     second = new_game()
     expect screen(second).contains("Won 1 of 99")
     expect screen(second).contains("Best counts aren't being saved.")
     quit(second)
     expect read_file(saved_file) == before
 
-    scenarios.main_host().edit_disk(disk => disk.max_file_size = 1 << 30)
+    refuse_writes(false)
     third = new_game()
     expect not screen(third).contains("being saved")
     quit(third)
+  })
+}
+
+test "a win that can't be saved is reported on its last map, and again on quitting" with scenarios {
+  at_home(() => {
+    quit(new_game())
+    refuse_writes()
+    game = new_game()
+    press(game, "\r{win}", "best 5")
+    expect help_line(game)
+      == " enter go on  r try again  h watch a win  ? rules  q quit        Saving failed!"
+    press(game, "\r", "Night 2 ")
+    expect not screen(game).contains("Saving failed!")
+    quit(game, lost)
+  })
+}
+
+// A game that has won night 1, after its saved file was cut short.
+fn game_with_unsaved_win() -> HostProcess {
+  game = new_game()
+  write_file(saved_file, cut_short)
+  press(game, "\r{win}", "Saving failed!")
+  game
+}
+
+test "Ctrl-C reports a win that a damaged file couldn't take, and leaves the file alone"
+    with scenarios {
+  at_home(() => {
+    game = game_with_unsaved_win()
+    game.type_text("\x03")
+    expect game.wait_for_exit(1s) == 130 and printed(game) == lost
+    expect read_file(saved_file) == cut_short
+  })
+}
+
+test "once a later night has saved the win, nothing is reported" with scenarios {
+  at_home(() => {
+    game = game_with_unsaved_win()
+    scenarios.remove_file(saved_file)
+    press(game, "\r", "Night 2 ")
+    shown = game.terminal_output().size
+    press(game, "z".repeat(200), "You hid 0 of 6 cattle.")
+    expect not game.terminal_output()[shown..].contains("failed")
+    expect is_saved(1, 5) and is_saved(2, 0)
+    quit(game)
   })
 }
 
