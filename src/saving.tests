@@ -224,6 +224,81 @@ test "once a later night has saved the win, nothing is reported" with scenarios 
   })
 }
 
+type Trouble = no_trouble | damaged_file | full_disk | failing_disk
+
+// Runs `scene`, and then puts the trouble right.
+fn in_trouble(trouble: Trouble, scene: fn()) {
+  before = read_file(saved_file) else panic("the game makes the file as it starts")
+  match trouble {
+    :no_trouble => {}
+    :damaged_file => write_file(saved_file, cut_short)
+    :full_disk => refuse_writes()
+    :failing_disk => scenarios.set_disk_fault(:error, optional: true)
+  }
+
+  scene()
+  refuse_writes(false)
+  scenarios.set_disk_fault(:ok)
+  if trouble == :damaged_file {
+    expect read_file(saved_file) == cut_short
+    write_file(saved_file, before)
+  }
+}
+
+table Outing | number: Int | keys: Str | hidden: Int {
+  win_first  | 1           | win       | 5
+  lose_first | 1           | lose      | 0
+  lose_fifth | 5           | lose      | 0
+}
+
+type Outings = List<(Outing, Trouble)> where it.size <= 4
+
+table WayOut | exit_code: Int {
+  quit       | 0
+  ctrl_c     | 130
+  hangup     | 129
+  terminate  | 143
+}
+
+fn leave(game: HostProcess, way: WayOut) {
+  match way {
+    :quit => game.type_text("q")
+    :ctrl_c => game.type_text("\x03")
+    :hangup => game.signal(:hup)
+    :terminate => game.signal(:term)
+  }
+}
+
+test "whatever goes wrong, and however the game is left, it reports just the losses that there are" (
+  outings: Outings,
+  last_trouble: Trouble,
+  way: WayOut,
+) with scenarios {
+  set_time_limit(120s)
+  at_home(() => {
+    game = new_game()
+    for (outing, trouble) in outings {
+      in_trouble(trouble, () => {
+        press(game, "{outing.number}{outing.keys}", "You hid {outing.hidden} of")
+        expect help_line(game).ends_with("Saving failed!") == (trouble != :no_trouble)
+        press(game, "?", "HERMES AND THE BACKWARD HERD")
+        expect screen(game).contains("aren't being saved") == (trouble != :no_trouble)
+      })
+    }
+
+    in_trouble(last_trouble, () => {
+      leave(game, way)
+      expect game.wait_for_exit(1s) == way.exit_code
+    })
+
+    is_all_saved = outings.all(
+      ((outing, _)) => (outing.hidden == 0 and is_saved(outing.number, 0))
+        or is_saved(outing.number, 5)
+    )
+    expect printed(game) == if is_all_saved { "" } else { lost }
+  })
+}
+
 // Stands in for a game that ends a night and quits, so that many more races can be tried. It takes
 // the night and the count, and exits with 0 if they were saved.
 fn save_one() -> u8 {
