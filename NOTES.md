@@ -29,6 +29,8 @@
     canyons, even mirrored, and any hint is true of its land.
 14. **Taking over a drive changes nothing on the board, and takes no time.** After it, the herd and Apollo obey
     the same rules as in any other night.
+15. **No best is lost without a word.** If the player leaves by `q` or Ctrl-C, each best that they earned is saved,
+    or they're told that it wasn't.
 
 ## Other rules that a player would notice
 - Time passes only on a key.
@@ -77,6 +79,9 @@
 - A game learns of another game's counts when it starts, and whenever the player ends a night.
 - None of a damaged file's counts are used. Counts that couldn't be saved last until the program ends, and
   are tried again whenever the player ends a night, and on `q`.
+- A best is *unsaved* from when this run sets or raises it, even to 0, until a save keeps it or finds as much in the file.
+- The last map of the player's own night says "Saving failed!" if its save failed, even with no new best. A watched
+  night's never does.
 - The game tries a save as it starts. Any save that has nothing new also writes and removes a trial file with one
   more night's count, beside the real one, and fails if it can't. So the rules page warns of a full disk in good time.
 - A save waits two seconds for another game's to finish, and otherwise counts as failed. The one on `q`

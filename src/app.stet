@@ -24,6 +24,8 @@ pub type App {
   pub readonly best: Best,
   // Whether the last try at saving the best counts worked.
   pub readonly is_saving: Bool = true,
+  // Whether this run has set or raised a best count that no save has kept yet.
+  pub readonly has_unsaved: Bool = false,
   is_save_due: Bool = false,
   // This is asked on the rules page.
   pub question: Question? = none,
@@ -35,7 +37,9 @@ pub type App {
 
   // **Watching earns nothing.** Only the player's own action or the saved file changes a best
   // count.
-  claim every method except [play, save_if_due, save_on_leaving] { identical(@best, old @best) }
+  claim every method except [play, save, save_if_due, save_on_leaving] {
+    identical(@best, old @best)
+  }
 
   // A night that can earn a best is one that the player has had from its first beat, and only they
   // move it on.
@@ -55,19 +59,25 @@ pub fn App.new(seed: u64, take best: Best = Best.new()) -> App {
 // time.
 pub fn App.resume(seed: u64) -> App {
   var best = Best.new()
-  is_saving = memory.exchange(edit best)
+  is_saving = memory.exchange(edit best) == :saved
   App { ..App.new(seed, best), is_saving }
+}
+
+fn App.save(edit self, wait: Duration = memory.patience) {
+  outcome = memory.exchange(edit @best, wait)
+  @is_saving = outcome == :saved
+  if outcome.is_kept { @has_unsaved = false }
 }
 
 pub fn App.save_if_due(edit self) {
   if not @is_save_due { return }
-  @is_saving = memory.exchange(edit @best)
+  @save()
   @is_save_due = false
 }
 
 // With no screen to freeze, this can wait its turn for as long as another game takes.
 pub fn App.save_on_leaving(edit self) {
-  if not @is_saving { @is_saving = memory.exchange(edit @best, wait: forever) }
+  if not @is_saving { @save(wait: forever) }
 }
 
 pub fn App.page(self) -> Page {
@@ -135,9 +145,12 @@ pub fn App.play(edit self, action: Action) {
 
   if @driver is :drover(_) or @night.is_over() { return }
   @night.play(action)
-  if @night.is_over() {
-    if @driver == :player { @best.raise(@stage.number(), @night.herd.count(:hidden)) }
-    @is_save_due = true
+  if not @night.is_over() { return }
+  @is_save_due = true
+  (number, hidden) = (@stage.number(), @night.herd.count(:hidden))
+  if @driver == :player and @best.is_beaten_by(number, hidden) {
+    @best.raise(number, hidden)
+    @has_unsaved = true
   }
 }
 

@@ -37,6 +37,11 @@ pub fn Best.merge(edit self, other: Best) {
   for number, hidden in other.counts { @raise(number, hidden) }
 }
 
+// Any count beats having none, even 0.
+pub fn Best.is_beaten_by(self, number: Number, hidden: Size) -> Bool {
+  if @counts.get(number) is some(count) { hidden > count } else { true }
+}
+
 pub fn Best.is_won(self, number: Number) -> Bool {
   @counts.get(number) == Stage.of(number).herd_size()
 }

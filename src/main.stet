@@ -31,9 +31,8 @@ fn run_on_screen(edit app: App) -> ui.Ending {
   ending
 }
 
-fn main() -> u8 {
-  _ = cli.read<Options>("hermes") catch e { return cli.report(e) }
-  var app = App.resume(Random.bytes(8).load_le64(0))
+// Returns the exit status.
+fn play(edit app: App) -> u8 {
   ending = run_on_screen(edit app) catch e {
     return io.report(1, "hermes: can't use the terminal: {e}")
   }
@@ -43,4 +42,12 @@ fn main() -> u8 {
     :quit => 0
     :interrupted => 130  // as a shell reports Ctrl-C
   }
+}
+
+fn main() -> u8 {
+  _ = cli.read<Options>("hermes") catch e { return cli.report(e) }
+  var app = App.resume(Random.bytes(8).load_le64(0))
+  status = play(edit app)
+  if app.has_unsaved { Log.line("hermes: your new best counts weren't saved.") }
+  status
 }

@@ -17,22 +17,28 @@ data NoHome {}
 
 // How long to wait for another game to finish saving, while the screen is frozen. That game may
 // have been stopped halfway.
-const patience = 2s
+pub const patience = 2s
 
 // Begins the name of a file that's written only to see whether it can be.
 const trial_prefix = ".trial-"
 
-// Adds the file's counts to these, and saves them all. Returns false if it couldn't save, or if it
-// had nothing new and couldn't have saved a new best.
-pub fn exchange(edit best: Best, wait: Duration = patience) -> Bool {
+// `is_kept` says whether the file has every count.
+pub table Outcome | is_kept: Bool {
+  saved           | true
+  // There was nothing new to save, but a new best would have failed.
+  cannot_add      | true
+  failed          | false
+}
+
+// Adds the file's counts to these, and saves them all.
+pub fn exchange(edit best: Best, wait: Duration = patience) -> Outcome {
   claim never_falls(old best, best)
 
   // A count that was earned just before a signal or a hangup is still saved.
-  as_cleanup(() => read_and_save(edit best, wait)) catch _ { return false }
-  true
+  as_cleanup(() => read_and_save(edit best, wait)) catch _ { :failed }
 }
 
-fn read_and_save(edit best: Best, wait: Duration) {
+fn read_and_save(edit best: Best, wait: Duration) -> Outcome {
   folder = settings.path("HOME/.local/share/backward-herd") else fail NoHome {}
   file: Path = "{folder}/best.json"
 
@@ -42,13 +48,22 @@ fn read_and_save(edit best: Best, wait: Duration) {
   has_news = best != found
 
   io.make_folders(folder)
+  var had_turn = false
   io.update(file, wait: wait, contents => {
+    had_turn = true
     if contents is some(saved) { best.merge(decode(saved)) }
     encode(best)
-  })
+  }) catch _ {
+    // If it failed in its turn, even the counts that can be read may not be safely on the disk.
+    return if has_news or had_turn { :failed } else { :cannot_add }
+  }
 
   // An update that changes nothing writes nothing, so it wouldn't notice a full disk.
-  if not has_news { rehearse(folder, file, best) }
+  if not has_news {
+    rehearse(folder, file, best) catch _ { return :cannot_add }
+  }
+
+  :saved
 }
 
 // Fails if the file couldn't take a count for one more night, and leaves it as it is.

@@ -20,7 +20,7 @@ fn best_of(counts: [(Number, Size)]) -> Best {
 // What a game that has these counts of its own knows afterward, and whether it saved them.
 fn exchanged(counts: [(Number, Size)]) -> (Best, Bool) {
   var best = best_of(counts)
-  is_saved = exchange(edit best)
+  is_saved = exchange(edit best) == :saved
   (best, is_saved)
 }
 
@@ -63,10 +63,10 @@ test "a file that can't be written is still read, and the counts are saved once 
   room = Fs.free_bytes
   Fs.free_bytes = 0
   var best = best_of([(1, 3)])
-  expect not exchange(edit best) and best == best_of([(1, 3), (2, 6)])
+  expect exchange(edit best) == :failed and best == best_of([(1, 3), (2, 6)])
   expect io.read_text(file) == `{"best":[{"night":2,"hidden":6}]}`
   Fs.free_bytes = room
-  expect exchange(edit best) and exchanged([]).0 == best
+  expect exchange(edit best) == :saved and exchanged([]).0 == best
 }
 
 test "a pipe in the file's place doesn't hold the game up" {
@@ -145,4 +145,13 @@ test "a trial file that a killed game left behind is removed, and nothing else i
   before = copy Fs.files
   io.save("{folder}/.trial-7", "moo")
   expect exchanged([]).1 and Fs.files == before
+}
+
+test "counts are only called kept if they outlast a power cut, even when a failed save is tried again" {
+  _ = exchanged([(1, 4)])
+  Fs.syncs_before_failure = each(0..8)
+  var best = best_of([(1, 5)])
+  is_kept = exchange(edit best).is_kept or exchange(edit best).is_kept
+  Disk.restart(each(0..10))
+  if is_kept { expect load(file) == best }
 }

@@ -1,4 +1,5 @@
 // These tests run whole games on one simulated machine, which begins with an empty home folder.
+import file_details
 import extra/tui
 import server/scenarios { HostProcess, becomes_true, read_file, start_command, write_file }
 import ./best { Best }
@@ -7,6 +8,7 @@ import ./memory
 
 const win = "dddddddzsdzddssdadwccdsasaassaasssdddddddddddddwwwwwdwwddwddddddzsddsdsssddsw"
 const lose = "z".repeat(70)
+const saved_folder: Path = "/home/maia/.local/share/backward-herd"
 const saved_file = "/home/maia/.local/share/backward-herd/best.json"
 const cut_short = `{"best":[`
 const lost = "hermes: your new best counts weren't saved."
@@ -224,6 +226,36 @@ test "once a later night has saved the win, nothing is reported" with scenarios 
   })
 }
 
+test "a night with no new best warns of a full disk, but a watched one doesn't, and nothing is lost"
+    with scenarios {
+  at_home(() => {
+    game = new_game()
+    press(game, "\r{win}", "best 5")
+    refuse_writes()
+    press(game, "r{each(win, lose)}", "Saving failed!")
+    press(game, "h", "Press space")
+    press(game, " ".repeat(88), "You hid 5 of 5 cattle.")
+    expect help_line(game).ends_with("q quit")
+    quit(game)
+  })
+}
+
+test "a count isn't reported lost if another game has saved as much" with scenarios {
+  at_home(() => {
+    (first, second) = (new_game(), new_game())
+    press(first, "\r{win}", "best 5")
+    if each(false, true) {
+      refuse_writes()
+    } else {
+      scenarios.main_host().run_function(() => file_details.chmod(saved_folder, 0o555))
+    }
+
+    press(second, "\r{each(win, lose)}", "Saving failed!")
+    quit(second)
+    quit(first)
+  })
+}
+
 type Trouble = no_trouble | damaged_file | full_disk | failing_disk
 
 // Runs `scene`, and then puts the trouble right.
@@ -305,7 +337,8 @@ fn save_one() -> u8 {
   [some(number), some(hidden)] = Env.args().map(arg => arg.to_int()) else panic("bad arguments")
   var best = Best.new()
   best.raise(number, hidden)
-  if memory.exchange(edit best) or memory.exchange(edit best, wait: forever) { 0 } else { 1 }
+  if memory.exchange(edit best) == :saved { return 0 }
+  if memory.exchange(edit best, wait: forever) == :saved { 0 } else { 1 }
 }
 
 fn with_savers(scene: fn()) {

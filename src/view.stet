@@ -162,4 +162,7 @@ fn draw_ending(edit frame: Frame, app: App) {
   frame.put_frame(0, 1, map)
   frame.put_row(1, rows - 3, ending.count_line(app.night))
   frame.put_row(1, rows - 2, ending.journey_line(app.night))
+  if app.driver == :player and not app.is_saving {
+    status.put_right(edit frame, rows - 1, [words("Saving failed!", palette.alarm, bold: true)])
+  }
 }
