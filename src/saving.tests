@@ -301,6 +301,21 @@ fn leave(game: HostProcess, way: WayOut) {
   }
 }
 
+test "every way out saves a win, once the damaged file has been removed" with scenarios {
+  at_home(() => {
+    write_file(saved_file, "moo")
+    (game, way) = (new_game(), each(WayOut.all))
+    press(game, "\r{win}", "Saving failed!")
+    scenarios.remove_file(saved_file)
+    leave(game, way)
+    expect game.wait_for_exit(1s) == way.exit_code and printed(game) == ""
+
+    next = new_game()
+    expect screen(next).contains("Won 1 of 99")
+    quit(next)
+  })
+}
+
 test "whatever goes wrong, and however the game is left, it reports just the losses that there are" (
   outings: Outings,
   last_trouble: Trouble,
