@@ -1,5 +1,7 @@
 // These tests run whole games on one simulated machine, which begins with an empty home folder.
 import file_details
+import io
+import tasks
 import extra/tui
 import server/scenarios { HostProcess, becomes_true, read_file, start_command, write_file }
 import ./best { Best }
@@ -14,7 +16,33 @@ const cut_short = `{"best":[`
 const lost = "hermes: your new best counts weren't saved."
 
 fn at_home(scene: fn()) {
-  scenarios.run(main.main, autostart: false, settings: ["HOME=/home/maia"], scene)
+  scenarios.run(
+    main.main,
+    autostart: false,
+    settings: ["HOME=/home/maia"],
+    other_programs: slow_save,
+    scene,
+  )
+}
+
+// Stands in for a game that stops halfway through saving a win on night 5, for as many seconds as
+// it's given.
+fn slow_save(_name: Str) -> u8 {
+  [some(seconds)] = Env.args().map(arg => arg.to_int()) else panic("bad arguments")
+  io.update(saved_file, _ => {
+    _ = tasks.sleep(Duration.from_seconds(seconds))
+    copy `{"best":[{"night":5,"hidden":8}]}`.bytes
+  }) catch _ {
+    return 1
+  }
+
+  0
+}
+
+fn hold_file(time: Duration) -> HostProcess {
+  other = start_command("{time.seconds()}", program: "slow_save")
+  scenarios.wait(100ms)
+  other
 }
 
 fn screen(game: HostProcess) -> Text {
@@ -316,7 +344,7 @@ test "every way out saves a win, once the damaged file has been removed" with sc
   })
 }
 
-test "whatever goes wrong, and however the game is left, it reports just the losses that there are" (
+test "whatever goes wrong, and however the game is left, it saves what it can and reports the rest" (
   outings: Outings,
   last_trouble: Trouble,
   way: WayOut,
@@ -342,7 +370,21 @@ test "whatever goes wrong, and however the game is left, it reports just the los
       ((outing, _)) => (outing.hidden == 0 and is_saved(outing.number, 0))
         or is_saved(outing.number, 5)
     )
+    if last_trouble == :no_trouble { expect is_all_saved }
     expect printed(game) == if is_all_saved { "" } else { lost }
+  })
+}
+
+test "Ctrl-C and signals wait two seconds for another game, and no longer" with scenarios {
+  at_home(() => {
+    (way, is_in_time) = (each(WayOut.ctrl_c, :hangup, :terminate), each(true, false))
+    game = new_game()
+    in_trouble(:full_disk, () => press(game, "\r{win}", "Saving failed!"))
+    other = hold_file(if is_in_time { 2s } else { 3s })
+    leave(game, way)
+    expect game.wait_for_exit(2100ms) == way.exit_code and other.wait_for_exit(5s) == 0
+    expect is_saved(1, 5) == is_in_time and is_saved(5, 8)
+    expect printed(game) == if is_in_time { "" } else { lost }
   })
 }
 
