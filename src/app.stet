@@ -63,7 +63,7 @@ pub fn App.resume(seed: u64) -> App {
   App { ..App.new(seed, best), is_saving }
 }
 
-fn App.save(edit self, wait: Duration = memory.patience) {
+pub fn App.save(edit self, wait: Duration = memory.patience) {
   outcome = memory.exchange(edit @best, wait)
   @is_saving = outcome == :saved
   if outcome.is_kept { @has_unsaved = false }

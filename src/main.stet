@@ -4,6 +4,7 @@
 import cli
 import io
 import screen_io { ScreenIo }
+import sockets
 import terminal
 import extra/term_ui as ui
 import ./app { App }
@@ -17,37 +18,55 @@ const time_to_stop = 5s
 
 // Takes over the terminal, runs the view until it ends, and then puts the terminal back.
 fn run_on_screen(edit app: App) -> ui.Ending {
-  (ending, received) = terminal.full_screen(time_to_stop, screen => with ScreenIo = screen.io() {
+  (ending, _) = terminal.full_screen(time_to_stop, screen => with ScreenIo = screen.io() {
     ui.run(edit app, (edit draft, edit provider) => with ui.View = edit provider {
       view.show(edit draft)
 
-      // This comes before the screen is painted, so a count that the player sees has been saved.
+      // This comes before the screen is painted, so a count that the player sees has been saved,
+      // or the screen says that it hasn't.
       draft.save_if_due()
     })
   })
 
-  // If a signal stopped the program, it exits by that signal once main has returned.
-  if received is some(signal) { Signals.exit_with_signal(signal) }
   ending
+}
+
+// Saves even after a signal. It doesn't wait for long, so a further Ctrl-C isn't let cut it short.
+fn try_once_more(edit app: App) {
+  if app.has_unsaved {
+    sockets.ignore_signals([:int], () => as_cleanup(() => app.save()))
+  }
 }
 
 // Returns the exit status.
 fn play(edit app: App) -> u8 {
   ending = run_on_screen(edit app) catch e {
+    try_once_more(edit app)
     return io.report(1, "hermes: can't use the terminal: {e}")
   }
 
-  if ending == :quit { app.save_on_leaving() }
   match ending {
-    :quit => 0
-    :interrupted => 130  // as a shell reports Ctrl-C
+    :quit => {
+      app.save_on_leaving()
+      0
+    }
+    :interrupted => {
+      try_once_more(edit app)
+      130  // as a shell reports Ctrl-C
+    }
   }
 }
 
 fn main() -> u8 {
   _ = cli.read<Options>("hermes") catch e { return cli.report(e) }
   var app = App.resume(Random.bytes(8).load_le64(0))
-  status = play(edit app)
-  if app.has_unsaved { Log.line("hermes: your new best counts weren't saved.") }
+  (status, received) = sockets.until_signal([:int, :term, :hup, :quit], time_to_stop, () => {
+    status = play(edit app)
+    if app.has_unsaved { Log.line("hermes: your new best counts weren't saved.") }
+    status
+  })
+
+  // If a signal stopped the program, it exits by that signal once main has returned.
+  if received is some(signal) { Signals.exit_with_signal(signal) }
   status
 }

@@ -34,8 +34,7 @@ pub table Outcome | is_kept: Bool {
 pub fn exchange(edit best: Best, wait: Duration = patience) -> Outcome {
   claim never_falls(old best, best)
 
-  // A count that was earned just before a signal or a hangup is still saved.
-  as_cleanup(() => read_and_save(edit best, wait)) catch _ { :failed }
+  read_and_save(edit best, wait) catch _ { :failed }
 }
 
 fn read_and_save(edit best: Best, wait: Duration) -> Outcome {

@@ -388,6 +388,34 @@ test "Ctrl-C and signals wait two seconds for another game, and no longer" with 
   })
 }
 
+test "a signal that interrupts a night's own save doesn't lose it, or add to the wait"
+    with scenarios {
+  at_home(() => {
+    (game, is_in_time) = (new_game(), each(true, false))
+    _ = hold_file(if is_in_time { 2s } else { 3s })
+    game.type_text("\r{win}")
+    scenarios.wait(100ms)
+    game.signal(:term)
+    expect game.wait_for_exit(2100ms) == 143 and is_saved(1, 5) == is_in_time
+    expect printed(game) == if is_in_time { "" } else { lost }
+  })
+}
+
+test "pressing Ctrl-C again and again doesn't skip the last try, or the report" with scenarios {
+  at_home(() => {
+    game = new_game()
+    in_trouble(:full_disk, () => press(game, "\r{win}", "Saving failed!"))
+    _ = hold_file(1m)
+    game.type_text("\x03")
+    for _ in 0..4 {
+      scenarios.wait(300ms)
+      game.signal(:int)
+    }
+
+    expect game.wait_for_exit(1s) == 130 and printed(game) == lost
+  })
+}
+
 // Stands in for a game that ends a night and quits, so that many more races can be tried. It takes
 // the night and the count, and exits with 0 if they were saved.
 fn save_one() -> u8 {
