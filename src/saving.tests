@@ -136,6 +136,17 @@ test "ending a night that was taken over part way tries a failed save again" wit
   })
 }
 
+test "a night that was taken over part way says so in place of a failed save" with scenarios {
+  at_home(() => {
+    game = new_game()
+    refuse_writes()
+    press(game, "1{lose}", "Saving failed!")
+    press(game, "h   t{lose}", "Taken over: no best")
+    expect not screen(game).contains("failed")
+    quit(game, lost)
+  })
+}
+
 test "two games that are killed keep each other's counts" with scenarios {
   at_home(() => {
     (first, second) = (new_game(), new_game())

@@ -386,8 +386,26 @@ test "t takes over a drive, and changes only the advice and help lines" {
   expect watching[22] == "Watching: walk east." and watching[21].contains("Apollo sets out in 31.")
   expect watching[23] == "space next action  t take over  r play it yourself  ? rules  q quit"
   expect taken[..22] == watching[..22]
-  expect taken[22] == "Walk the herd backward out of the first fork, and watch the ☼ sign there."
+  expect taken[22] == "Taken over, so this night earns no best. Press r for one that does."
   expect taken[23].contains("space turn herd") and taken[23] == screen_after("").lines()[23].trim()
+}
+
+test "the advice about taking over outlasts the rules page, but not an action" {
+  expect lines_after_watch("   t?\r") == lines_after_watch("   t")
+  lines = lines_after_watch("   t?\rd")
+  expect lines[21].contains("Apollo sets out in 30.")
+  expect lines[22] == "Walk the herd backward out of the first fork, and watch the ☼ sign there."
+}
+
+test "a win that was taken over part way says that it's no best, and no other win does" {
+  taken = "{" ".repeat(87)}ts"
+  lines = lines_after_watch(taken)
+  expect lines[21].contains("You hid 5 of 5 cattle.") and lines[0].contains("best 0")
+  expect lines[23]
+    == "enter go on  r try again  h watch a win  ? rules  q quit   Taken over: no best"
+  expect lines_after_watch("{taken}r{win}")[0].contains("best 5")
+  keys = each("{taken}r", "{taken}r{win}", "t", "t{win}", " ".repeat(88))
+  expect not screen_after("{lose}h{keys}").contains("Taken over")
 }
 
 test "the player walks on from where the drive had got to" {
@@ -429,7 +447,8 @@ test "a drive that's taken over at once earns a best, and h then shows the same 
 
 test "a drive that's taken over part way has the usual last map, and leads on from it as ever" {
   ended = "{lose}h   t{lose}"
-  expect screen_after(ended) == screen_after("{lose}rwdd{lose}")
+  expect screen_after(ended)
+    == screen_after("{lose}rwdd{lose}").replace("q quit", "q quit   Taken over: no best")
   expect screen_after("{ended}h   ") == screen_after("{lose}h   ")
   expect screen_after("{ended}r{win}").contains("best 5")
   expect screen_after("{ended}\r").contains("Night 2 ")
