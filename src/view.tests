@@ -467,3 +467,30 @@ test "a drive in the wilds can be taken over too" {
   expect lines[21].contains("Apollo sets out in 29.")
   expect lines[22].starts_with(" The road leaves a fork over bare rock")
 }
+
+test "wherever a drive is taken over, the screen says that it earns no best just when it doesn't" {
+  set_time_limit(120s)
+  var watched = App.new(1)
+  watched.begin(each(1, 5, 99))
+  watched.watch()
+  while watched.page() == :watching {
+    expect not page(watched).text().contains("Taken over")
+    var app = copy watched
+    app.take_over()
+    is_told = page(app).text().contains("Taken over, so this night earns no best.")
+
+    // Turning the herd takes no time, and nor does walking into a cliff, but they're actions too.
+    for (_, action) in action_keys {
+      var acted = copy app
+      acted.play(action)
+      expect not page(acted).text().contains("Taken over, so")
+    }
+
+    while app.page() == :night { app.play(:wait) }
+    expect is_told == app.best.counts.is_empty()
+    expect is_told == page(app).text().contains("Taken over: no best")
+    watched.watch_on()
+  }
+
+  expect not page(watched).text().contains("Taken over")
+}
