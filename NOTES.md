@@ -1,9 +1,7 @@
 # Notes
 
 ## Open questions about the spec
-- **Should a drive that's taken over part way earn a best count?** The ticket that added `t` calls it "a night
-  of my own like any other". But then watching all but the last action would win any night, against rule 11,
-  which that ticket doesn't lift. So it earns a best only if it's taken over before its first beat.
+None.
 
 ## What must always hold
 1. **Apollo doesn't cheat.** Until he sees a cow, he picks his way only from the prints and from
@@ -31,6 +29,7 @@
     the same rules as in any other night.
 15. **No best is lost without a word.** If the player leaves by `q` or Ctrl-C, each best that they earned is saved,
     or they're told that it wasn't.
+16. **The screen says that a night earns no best only when that's true.**
 
 ## Other rules that a player would notice
 - Time passes only on a key.
@@ -73,8 +72,10 @@
 - Going on from night 99 leads to the rules, where enter begins night 1.
 - While watching, the advice line names the action that was just played. The last action isn't named,
   since it brings up the last map. Reading the rules keeps the drive's place, and choosing a night ends it.
-- A night that was taken over part way has the usual last map, with its own count, beside the best as it stood.
-  For saving, it's a night that the player ended.
+- After a drive is taken over part way, the advice line says that it earns no best, even if a cow is behind, until
+  the player's next action. Turning the herd and walking into a cliff are actions, and reading the rules isn't.
+- That night's last map has its own count, beside the best as it stood, and "Taken over: no best" in place of any
+  "Saving failed!". For saving, it's a night that the player ended.
 - A night that's restarted or quit before its end earns nothing. One that ends with none hidden has a best of 0.
 - A game learns of another game's counts when it starts, and whenever the player ends a night.
 - None of a damaged file's counts are used. Counts that couldn't be saved last until the program ends, and

@@ -36,6 +36,7 @@ A night's best count is saved as the night ends, in `~/.local/share/backward-her
     {"best":[{"night":1,"hidden":5},{"night":42,"hidden":3}]}
 
 Watching earns nothing, so a drive that you take over counts only if you do so before its first beat.
+If it won't count, the screen says so as you take over, and again on the last map.
 
 A night is won when its best is the whole herd, and the game opens at the lowest one that isn't. Several
 games can be open at once. If the file is damaged or can't be written, the game leaves it alone, plays

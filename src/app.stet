@@ -11,9 +11,9 @@ pub type Page = rules | question | night | watching | ending
 
 // Who drives the herd.
 pub type Driver =
-  | player               // from the night's first beat
-  | drover(Action?)      // while the player watches, with the action that it played last
-  | player_after_drover  // who took over part way, and so earns no best count
+  | player  // from the night's first beat
+  | drover(Action?)  // while the player watches, with the action that it played last
+  | player_after_drover(has_acted: Bool)  // who took over part way, and so earns no best count
 
 pub type App {
   pub readonly stage: Stage,
@@ -116,7 +116,9 @@ pub fn App.go_on(edit self) {
 }
 
 pub fn App.play(edit self, action: Action) {
-  claim @driver == old @driver and @stage == old @stage
+  claim @stage == old @stage
+  claim @driver == old @driver
+    or (old @driver is :player_after_drover(_) and @driver == :player_after_drover(true))
   claim if @driver is :drover(_) { identical(self, old self) }
 
   // **The rules are the same after taking over.** The night gets just what the action does to it.
@@ -144,6 +146,7 @@ pub fn App.play(edit self, action: Action) {
   }
 
   if @driver is :drover(_) or @night.is_over() { return }
+  if @driver is :player_after_drover(_) { @driver = :player_after_drover(true) }
   @night.play(action)
   if not @night.is_over() { return }
   @is_save_due = true
@@ -183,7 +186,7 @@ pub fn App.take_over(edit self) {
   claim if (old self).page() == :watching and @night.beat == 0 { @driver == :player }
 
   if @page() != :watching { return }
-  @driver = if @night.beat == 0 { :player } else { :player_after_drover }
+  @driver = if @night.beat == 0 { :player } else { :player_after_drover(false) }
 }
 
 // Only claims use this.

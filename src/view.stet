@@ -1,7 +1,7 @@
 // What the screen shows, and what each key does.
 import extra/term_ui as ui
-import extra/tui { Frame, Key, Style }
-import ./app { App, Page }
+import extra/tui { Frame, Key, Run, Style }
+import ./app { App, Driver, Page }
 import ./board
 import ./ending
 import ./night { Action }
@@ -148,7 +148,9 @@ fn draw_night(edit frame: Frame, app: App) {
   frame.put_row(27, rows - 3, [status.pursuit(app.night)])
   status.put_right(edit frame, rows - 3, status.moon(app.night))
   advice = match app.driver {
-    :player | :player_after_drover => status.advice(app.night, app.stage.hint())
+    :player | :player_after_drover(true) => status.advice(app.night, app.stage.hint())
+    :player_after_drover(false) =>
+      words("Taken over, so this night earns no best. Press r for one that does.", palette.hermes)
     :drover(played) => status.commentary(played)
   }
 
@@ -162,7 +164,12 @@ fn draw_ending(edit frame: Frame, app: App) {
   frame.put_frame(0, 1, map)
   frame.put_row(1, rows - 3, ending.count_line(app.night))
   frame.put_row(1, rows - 2, ending.journey_line(app.night))
-  if app.driver == :player and not app.is_saving {
-    status.put_right(edit frame, rows - 1, [words("Saving failed!", palette.alarm, bold: true)])
-  }
+  status.put_right(edit frame, rows - 1, ending_notice(app.driver, app.is_saving))
+}
+
+table ending_notice(driver: Driver, is_saving: Bool) -> List<Run> {
+  :player                 | true  => []
+  :player                 | false => [words("Saving failed!", palette.alarm, bold: true)]
+  :player_after_drover(_) | _     => [words("Taken over: no best", palette.hermes)]
+  :drover(_)              | _     => []
 }
