@@ -14,6 +14,7 @@ const saved_folder: Path = "/home/maia/.local/share/backward-herd"
 const saved_file = "/home/maia/.local/share/backward-herd/best.json"
 const cut_short = `{"best":[`
 const lost = "hermes: your new best counts weren't saved."
+const waiting = "hermes: waiting for another game to finish saving. Ctrl-C gives up."
 
 fn at_home(scene: fn()) {
   scenarios.run(
@@ -29,6 +30,7 @@ fn at_home(scene: fn()) {
 // it's given.
 fn slow_save(_name: Str) -> u8 {
   [some(seconds)] = Env.args().map(arg => arg.to_int()) else panic("bad arguments")
+  io.make_folders(saved_folder) catch _ { return 1 }
   io.update(saved_file, _ => {
     _ = tasks.sleep(Duration.from_seconds(seconds))
     copy `{"best":[{"night":5,"hidden":8}]}`.bytes
@@ -41,7 +43,7 @@ fn slow_save(_name: Str) -> u8 {
 
 fn hold_file(time: Duration) -> HostProcess {
   other = start_command("{time.seconds()}", program: "slow_save")
-  scenarios.wait(100ms)
+  expect other.wait_for_exit(100ms) is none
   other
 }
 
@@ -424,6 +426,29 @@ test "pressing Ctrl-C again and again doesn't skip the last try, or the report" 
     }
 
     expect game.wait_for_exit(1s) == 130 and printed(game) == lost
+  })
+}
+
+test "while another game is stuck, q waits only for an unsaved win, and says why" with scenarios {
+  at_home(() => {
+    other = hold_file(1m)
+    idle = new_game()
+    idle.type_text("q")
+    expect idle.wait_for_exit(100ms) == 0 and printed(idle) == ""
+
+    game = new_game()
+    press(game, "1{win}", "Saving failed!")
+    game.type_text("q")
+    scenarios.wait(1s)
+    expect printed(game) == waiting
+    expect game.wait_for_exit(12s) is none and printed(game) == waiting
+    if each(false, true) {
+      game.signal(:int)
+      expect game.wait_for_exit(100ms) == 130 and printed(game) == "{waiting}\n{lost}"
+    } else {
+      expect other.wait_for_exit(1m) == 0 and game.wait_for_exit(1s) == 0
+      expect printed(game) == waiting and is_saved(1, 5) and is_saved(5, 8)
+    }
   })
 }
 
