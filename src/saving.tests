@@ -2,6 +2,7 @@
 import file_details
 import io
 import tasks
+import unix
 import extra/tui
 import server/scenarios { HostProcess, becomes_true, read_file, start_command, write_file }
 import ./best { Best }
@@ -449,6 +450,49 @@ test "while another game is stuck, q waits only for an unsaved win, and says why
       expect other.wait_for_exit(1m) == 0 and game.wait_for_exit(1s) == 0
       expect printed(game) == waiting and is_saved(1, 5) and is_saved(5, 8)
     }
+  })
+}
+
+test "with nothing unsaved, every way out ends the game at once, whatever its saves have met"
+    with scenarios {
+  at_home(() => {
+    first = new_game()
+    press(first, "1{lose}", "best 0")
+    quit(first)
+
+    is_held_from_start = each(false, true)
+    if is_held_from_start { _ = hold_file(1m) }
+    (game, way) = (new_game(), each(WayOut.all))
+    if each(false, true) {
+      in_trouble(each(Trouble.all), () => press(game, "1{lose}", "You hid 0"))
+    }
+
+    if not is_held_from_start { _ = hold_file(1m) }
+    leave(game, way)
+    expect game.wait_for_exit(100ms) == way.exit_code and printed(game) == ""
+  })
+}
+
+test "however q's wait ends, the win is saved or reported, and the wait is only explained once"
+    with scenarios {
+  at_home(() => {
+    game = game_with_unsaved_win()
+    scenarios.remove_file(saved_file)
+    other = hold_file(1h)
+    game.type_text("q")
+    expect game.wait_for_exit(each(1s, 30s)) is none and printed(game) == waiting
+
+    signal: unix.SignalKind? = each(none, :int, :hup, :term, :quit)
+    if signal is some(sent) { game.signal(sent) }
+    (trouble, is_freed) =
+      (each(Trouble.no_trouble, :full_disk), signal is none or each(false, true))
+    if trouble == :full_disk { refuse_writes() }
+    scenarios.wait(1s)
+    if is_freed { other.signal(:kill) }
+
+    expect game.wait_for_exit(1100ms) == (signal?.exit_code() else 0)
+    expect is_saved(1, 5) == (is_freed and trouble == :no_trouble and signal != :int)
+    expect printed(game) == if is_saved(1, 5) { waiting } else { "{waiting}\n{lost}" }
   })
 }
 
