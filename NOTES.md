@@ -78,7 +78,7 @@ None.
   "Saving failed!". For saving, it's a night that the player ended.
 - A night that's restarted or quit before its end earns nothing. One that ends with none hidden has a best of 0.
 - A game learns of another game's counts when it starts, and whenever the player ends a night.
-- None of a damaged file's counts are used. Counts that couldn't be saved last until the program ends, and
+- None of a damaged file's counts are used. Unsaved counts last until the program ends, and
   are tried again whenever the player ends a night, and on every way out.
 - A best is *unsaved* from when this run sets or raises it, even to 0, until a save keeps it or finds as much in the file.
 - The last map of the player's own night says "Saving failed!" if its save failed, even with no new best. A watched
@@ -86,5 +86,7 @@ None.
 - The game tries a save as it starts. Any save that has nothing new also writes and removes a trial file with one
   more night's count, beside the real one, and fails if it can't. So the rules page warns of a full disk in good time.
 - A save waits two seconds for another game's to finish, and otherwise counts as failed. The one on `q`
-  waits as long as it takes. A further Ctrl-C doesn't cut short the one after Ctrl-C or a signal.
+  waits as long as it takes, and says so after a quarter of a second. Ctrl-C gives that up, and the game then ends by
+  SIGINT. Another signal leaves it two more seconds.
+- Leaving only saves if a best is unsaved. A further Ctrl-C doesn't cut short the last try after Ctrl-C or a signal.
 - In a terminal smaller than 80 by 24, the game waits and asks for more room. `q` or `Q` still quits.

@@ -42,7 +42,8 @@ A night is won when its best is the whole herd, and the game opens at the lowest
 games can be open at once. If the file is damaged or can't be written, the game leaves it alone, plays
 on, and says so on the rules page and on the last map of each night that you play. Mend the file, or remove
 it to start afresh. `q`, Ctrl-C, closing the terminal and a plain `kill` all try once more to save a best
-that's unsaved. If that fails too, the game prints a line to say so.
+that's unsaved. If that fails too, the game prints a line to say so. If another game is in the middle of
+a save, `q` waits for it until you press Ctrl-C, and the others wait two seconds at most.
 
 ## What's proved
 These hold on any map, whatever the player does. They're about the game's rules: which key does what, and

@@ -37,9 +37,7 @@ pub type App {
 
   // **Watching earns nothing.** Only the player's own action or the saved file changes a best
   // count.
-  claim every method except [play, save, save_if_due, save_on_leaving] {
-    identical(@best, old @best)
-  }
+  claim every method except [play, save, save_if_due] { identical(@best, old @best) }
 
   // A night that can earn a best is one that the player has had from its first beat, and only they
   // move it on.
@@ -63,21 +61,17 @@ pub fn App.resume(seed: u64) -> App {
   App { ..App.new(seed, best), is_saving }
 }
 
-pub fn App.save(edit self, wait: Duration = memory.patience) {
+pub fn App.save(edit self, wait: Duration = memory.patience) -> memory.Outcome {
   outcome = memory.exchange(edit @best, wait)
   @is_saving = outcome == :saved
   if outcome.is_kept { @has_unsaved = false }
+  outcome
 }
 
 pub fn App.save_if_due(edit self) {
   if not @is_save_due { return }
-  @save()
+  _ = @save()
   @is_save_due = false
-}
-
-// With no screen to freeze, this can wait its turn for as long as another game takes.
-pub fn App.save_on_leaving(edit self) {
-  if not @is_saving { @save(wait: forever) }
 }
 
 pub fn App.page(self) -> Page {

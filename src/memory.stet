@@ -27,6 +27,8 @@ pub table Outcome | is_kept: Bool {
   saved           | true
   // There was nothing new to save, but a new best would have failed.
   cannot_add      | true
+  // Another game was saving for all of the wait.
+  busy            | false
   failed          | false
 }
 
@@ -52,9 +54,11 @@ fn read_and_save(edit best: Best, wait: Duration) -> Outcome {
     had_turn = true
     if contents is some(saved) { best.merge(decode(saved)) }
     encode(best)
-  }) catch _ {
+  }) catch e {
     // If it failed in its turn, even the counts that can be read may not be safely on the disk.
-    return if has_news or had_turn { :failed } else { :cannot_add }
+    if had_turn { return :failed }
+    if not has_news { return :cannot_add }
+    return if e is io.Error(error) and error.reason == :busy { :busy } else { :failed }
   }
 
   // An update that changes nothing writes nothing, so it wouldn't notice a full disk.
