@@ -76,6 +76,8 @@ what's drawn on the screen, are only tested. Nor do they show that the game can'
   number of cows hidden, as the player ends that night. Watching raises none, and nor does a night that
   was taken over after its first beat. Saving is only tested: both that the file keeps every count, and
   that a save raises a best only to a count that it found in the file.
+- Play marks the counts as unsaved just when it sets or raises a best, and only a save that reports them
+  kept clears that mark. That such a report is true is only tested, as are the last try and the messages.
 - Each step of a watched drive is one of the player's actions, and does just what it would do for the
   player. That the drive you see is a win is only tested.
 - A watched drive can be taken over at any point, and that changes nothing in the night, not even its
@@ -88,6 +90,9 @@ what's drawn on the screen, are only tested. Nor do they show that the game can'
 - Each wild night has the herd, road, forks, grounds, rock and loop that it should, and a true hint. No
   two nights have the same canyons, even mirrored, and a checksum holds the wilds as they are.
 - Saving, on a simulated disk: games that save at once, kills, power cuts, a full disk and damaged files.
+  The warning at the start is compared with whether a new best can really be saved. Every way out is tried
+  after failed saves, and beside a game that's stuck in a save.
+- The screen says that a night earns no best just when that's so, wherever three nights' drives are taken over.
 - Random and well-played nights run to their end without a panic, and Hermes moves one cell at a time.
 - The balance, on a few seeds of each night. A simple scripted player, one or two steps behind the last
   cow, can hide the whole herd by turning it at the right forks, and loses at least two cows if it keeps

@@ -39,6 +39,10 @@ pub type App {
   // count.
   claim every method except [play, save, save_if_due] { identical(@best, old @best) }
 
+  // **No best is lost without a word.** Once one is unsaved, only a save can make the game forget
+  // that.
+  claim every method except [play, save, save_if_due] { @has_unsaved == old @has_unsaved }
+
   // A night that can earn a best is one that the player has had from its first beat, and only they
   // move it on.
   claim every method except [play] {
@@ -62,6 +66,9 @@ pub fn App.resume(seed: u64) -> App {
 }
 
 pub fn App.save(edit self, wait: Duration = memory.patience) -> memory.Outcome {
+  claim last memory.exchange returned answer and answer == result
+  claim @has_unsaved == (old @has_unsaved and not result.is_kept)
+
   outcome = memory.exchange(edit @best, wait)
   @is_saving = outcome == :saved
   if outcome.is_kept { @has_unsaved = false }
@@ -69,6 +76,9 @@ pub fn App.save(edit self, wait: Duration = memory.patience) -> memory.Outcome {
 }
 
 pub fn App.save_if_due(edit self) {
+  claim @has_unsaved == old @has_unsaved
+    or (not @has_unsaved and any memory.exchange returned outcome { outcome.is_kept })
+
   if not @is_save_due { return }
   _ = @save()
   @is_save_due = false
@@ -131,6 +141,11 @@ pub fn App.play(edit self, action: Action) {
         and @best.counts.get(number) == some(@night.herd.count(:hidden))
     }
   }
+
+  // Each new best is unsaved, and nothing else is.
+  claim @has_unsaved
+    == (old @has_unsaved
+      or @best.counts.get(@stage.number()) != (old @best).counts.get(@stage.number()))
 
   // **No finished night goes uncounted,** if the player has had it from its first beat.
   claim if @driver == :player and @night.is_over() and not (old @night).is_over() {
