@@ -496,6 +496,29 @@ test "however q's wait ends, the win is saved or reported, and the wait is only 
   })
 }
 
+test "whatever fails while two games end their nights and are left, each count is saved or reported"
+    with scenarios {
+  set_time_limit(120s)
+  at_home(() => {
+    (winner, loser) = (new_game(), new_game())
+    press(winner, "1{win[..win.size - 1]}", "loose 1")
+    ends = simulate(() => {
+      winner.type_text("w")
+      loser.type_text("5{lose}")
+      [(winner, WayOut.quit), (loser, WayOut.ctrl_c)].map(((game, way)) => {
+        // A panic undoes the key that it happened in, and then the night may not have ended.
+        has_ended = becomes_true(10s, () => screen(game).contains("You hid"))
+        leave(game, way)
+        game.wait_for_exit(20m) == way.exit_code and has_ended
+      })
+    })
+
+    scenarios.power_loss()
+    if ends[0] { expect is_saved(1, 5) or printed(winner).ends_with(lost) }
+    if ends[1] { expect is_saved(5, 0) or printed(loser).ends_with(lost) }
+  })
+}
+
 // Stands in for a game that ends a night and quits, so that many more races can be tried. It takes
 // the night and the count, and exits with 0 if they were saved.
 fn save_one() -> u8 {
