@@ -85,6 +85,7 @@ None.
   night's never does.
 - The game tries a save as it starts. Any save that has nothing new also writes and removes a trial file with one
   more night's count, beside the real one, and fails if it can't. So the rules page warns of a full disk in good time.
+  The trial doesn't replace the real file, so a disk that refuses only that step is found out at the first new best.
 - A save waits two seconds for another game's to finish, and otherwise counts as failed. The one on `q`
   waits as long as it takes, and says so after a quarter of a second. Ctrl-C gives that up, and the game then ends by
   SIGINT. Another signal leaves it two more seconds.
