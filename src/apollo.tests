@@ -1,6 +1,7 @@
 import random
 import ./campaign { Stage }
 import ./chart
+import ./first_night { first_fork }
 import ./lure
 import ./story { Chapter }
 
@@ -89,7 +90,6 @@ test "he runs to where he saw a cow, and then takes up the search from there" {
 }
 
 test "a cow that draws him back out of a pass doesn't make him give up the road beyond it" {
-  first_fork = Cell { x: 12, y: 7 }
   night = Chapter.pieria.begin(1)
   var land = copy night.land, apollo = night.apollo
   for cell in trail.pass_cells(first_fork, :south) { land.stamp(cell, :south) }

@@ -1,5 +1,6 @@
 import ./chart
 import ./drover
+import ./first_night { first_fork }
 import ./grid { Cell }
 import ./herd { Herd }
 import ./night { Hours }
@@ -11,7 +12,7 @@ fn App.finish(edit self, plan: drover.Plan) {
 test "a worse try doesn't replace the best count" {
   var app = App.new(1)
   app.close_rules()
-  app.finish(:at_forks([Cell { x: 12, y: 7 }]))
+  app.finish(:at_forks([first_fork]))
   app.begin(1)
   app.finish(:everywhere)
   expect app.night.herd.count(:hidden) == 0

@@ -1,12 +1,8 @@
 import colors
 import ./campaign { Stage }
+import ./drawn { glyph_at }
 import ./drover
 import ./story { Chapter }
-
-// The two columns that are drawn for a cell.
-fn glyph_at(lines: [List<Char>], cell: Cell) -> Text {
-  "{lines[cell.y][cell.x * 2]}{lines[cell.y][cell.x * 2 + 1]}"
-}
 
 // These are clockwise from north, and are written out again so that a slip in the board's shows.
 const arrows = ["↑", "→", "↓", "←"]

@@ -1,14 +1,9 @@
 import ./campaign { Stage }
 import ./chart
+import ./drawn { text_of }
 import ./drover
+import ./first_night { fooled_once }
 import ./night { Hours }
-import ./story { Chapter }
-
-fn text_of(runs: [Run]) -> Text { runs.map(run => run.text).join("") }
-
-fn fooled_once() -> Night {
-  drover.play_out(Chapter.pieria.begin(1), :at_forks([Cell { x: 12, y: 7 }]))
-}
 
 fn map_of(night: Night, count: Size) -> Text {
   var frame = Frame.new((board.columns, board.rows))

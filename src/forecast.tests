@@ -1,10 +1,9 @@
 import random
 import ./campaign { Stage }
 import ./drover
+import ./first_night { first_fork }
 import ./lure
 import ./story { Chapter }
-
-const first_fork = Cell { x: 12, y: 7 }
 
 test "the sign at a fork follows a trot, and points away from a backward walk" {
   (plan, expected) =

@@ -1,4 +1,5 @@
 import ./drover
+import ./first_night { fooled_once }
 import ./story { Chapter }
 
 test "behind a herd that trots, he never leaves the road" {
@@ -7,7 +8,7 @@ test "behind a herd that trots, he never leaves the road" {
 }
 
 test "one fork that fools him is one wrong turn, and costs him the whole side canyon" {
-  night = drover.play_out(Chapter.pieria.begin(1), :at_forks([Cell { x: 12, y: 7 }]))
+  night = fooled_once()
   steps = judge(night)
   expect steps.map(step => step.at) == night.apollo.journey
   expect steps.filter(step => step.is_wrong_turn).map(step => step.at) == [Cell { x: 12, y: 5 }]

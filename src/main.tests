@@ -3,6 +3,8 @@ import sockets { FakeSignals }
 import system { FakeDisk, FakeEnv, FakeLog, FakeStdin, FakeStdout }
 import unix { FakeTerminal }
 import extra/tui
+import ./drawn { glyph_at }
+import ./grid { Cell }
 
 with Env = FakeEnv.new(),
   Fs, Disk, FileInfo, FileControl = FakeDisk.new(),
@@ -61,28 +63,29 @@ fn screen_without_color(keys: Str) -> List<List<Char>> {
   pane.frame(0).text().lines().map(line => line.char_list())
 }
 
-// A cell of the map is two columns wide, and the board is below the heading.
-fn glyph_at(screen: [List<Char>], x: Int, y: Int) -> Text {
-  "{screen[y + 1][x * 2]}{screen[y + 1][x * 2 + 1]}"
+// The board is below the heading.
+fn board_without_color(keys: Str) -> List<List<Char>> { copy screen_without_color(keys)[1..] }
+
+fn lit_glyphs(board: [List<Char>]) -> List<Text> {
+  List
+    .filled_by(40 * 20, i => glyph_at(board, Cell { x: i % 40, y: i / 40 }))
+    .filter(glyph => glyph.has(':'))
 }
 
 test "without color, a print in a lit cell can be told from one that isn't" {
-  screen = screen_without_color("1ddddddd")
-  expect glyph_at(screen, 9, 6) == "→:" and glyph_at(screen, 8, 6) == "→ "
-}
-
-fn lit_glyphs(screen: [List<Char>]) -> List<Text> {
-  List.filled_by(40 * 20, i => glyph_at(screen, i % 40, i / 40)).filter(glyph => glyph.has(':'))
+  board = board_without_color("1ddddddd")
+  expect glyph_at(board, Cell { x: 9, y: 6 }) == "→:"
+  expect glyph_at(board, Cell { x: 8, y: 6 }) == "→ "
 }
 
 test "without color, the first night opens with 90 cells marked as lit" {
-  screen = screen_without_color("1")
-  expect lit_glyphs(screen).size == 90 and not glyph_at(screen, 12, 6).has(':')
-  expect [11, 12, 13].all(x => [4, 5].all(y => glyph_at(screen, x, y).has(':')))
+  board = board_without_color("1")
+  expect lit_glyphs(board).size == 90 and not glyph_at(board, Cell { x: 12, y: 6 }).has(':')
+  expect [11, 12, 13].all(x => [4, 5].all(y => glyph_at(board, Cell { x, y }).has(':')))
 }
 
 test "without color, lit rock can be told from lit sand" {
-  lit = lit_glyphs(screen_without_color("3"))
+  lit = lit_glyphs(board_without_color("3"))
   expect lit.size == 84
   expect lit.count(glyph => glyph == "=:") == 24 and lit.count(glyph => glyph == " :") == 60
 }

@@ -5,12 +5,11 @@ import tasks
 import unix
 import extra/tui
 import server/scenarios { HostProcess, becomes_true, read_file, start_command, write_file }
+import /test/keys { lose, win }
 import ./best { Best }
 import ./main
 import ./memory
 
-const win = "dddddddzsdzddssdadwccdsasaassaasssdddddddddddddwwwwwdwwddwddddddzsddsdsssddsw"
-const lose = "z".repeat(70)
 const saved_folder: Path = "/home/maia/.local/share/backward-herd"
 const saved_file = "/home/maia/.local/share/backward-herd/best.json"
 const cut_short = `{"best":[`
@@ -261,7 +260,7 @@ test "once a later night has saved the win, nothing is reported" with scenarios 
     scenarios.remove_file(saved_file)
     press(game, "\r", "Night 2 ")
     shown = game.terminal_output().size
-    press(game, "z".repeat(200), "You hid 0 of 6 cattle.")
+    press(game, lose, "You hid 0 of 6 cattle.")
     expect not game.terminal_output()[shown..].contains("failed")
     expect is_saved(1, 5) and is_saved(2, 0)
     quit(game)

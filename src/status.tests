@@ -1,9 +1,8 @@
 import random
 import ./campaign { Stage }
 import ./chart { Chart }
+import ./drawn { text_of }
 import ./night { Hours }
-
-fn text_of(runs: [Run]) -> Text { runs.map(run => run.text).join("") }
 
 test "the tally counts each fate" {
   var night = Night.new(chart.parse("\n\n..c.H..ccO,,,,,,,ccc"), Hours { pursuit: 0, dawn: 9 }, 1)

@@ -1,7 +1,8 @@
 // A Session runs the view with no terminal.
+import /test/keys { lose, win }
 import ./campaign { Stage }
 import ./drover
-import ./grid { Cell }
+import ./first_night { first_fork }
 import ./story { Chapter }
 
 fn render(edit session: ui.Session, edit app: App) -> Text {
@@ -68,7 +69,7 @@ test "z waits, c calls and space turns the herd, and no other key plays" {
 test "q quits from every page" {
   var app = App.new(1), session = ui.Session.new(each((80, 24), (20, 5)))
   _ = render(edit session, edit app)
-  session.send_keys(each("", "n4", "\r", "\r{"z".repeat(70)}", "\r{"z".repeat(70)}h "))
+  session.send_keys(each("", "n4", "\r", "\r{lose}", "\r{lose}h "))
   _ = render(edit session, edit app)
   expect not session.has_quit()
   session.send_keys("q")
@@ -111,8 +112,8 @@ test "every letter does the same in either case, on every page and in a terminal
 
 test "r begins the chosen night again, even from its ending, and escape closes the rules" {
   expect screen_after("?3dd r") == screen_after("?3")
-  expect screen_after("?3{"z".repeat(70)}").contains("You hid")
-  expect screen_after("?3{"z".repeat(70)}r")
+  expect screen_after("?3{lose}").contains("You hid")
+  expect screen_after("?3{lose}r")
     == screen_after("?3").replace("Kithairon        ", "Kithairon  best 0")
 
   var app = App.new(1), session = ui.Session.new((80, 24))
@@ -167,7 +168,7 @@ test "a small terminal is asked to grow" {
 test "the night ends with a count, and a map that's traced out a step at a time" {
   var app = App.new(1), session = ui.Session.new((80, 24))
   expect render(edit session, edit app).contains("HERMES AND THE BACKWARD HERD")
-  session.send_keys("\r{"z".repeat(70)}")
+  session.send_keys("\r{lose}")
   screen = render(edit session, edit app)
   expect screen.contains("You hid 0 of 5 cattle. Apollo took back 5.")
   expect screen.contains("and never left the road.") and not screen.contains("━")
@@ -210,22 +211,20 @@ test "any keys leave a page on the screen" (choices: List<(u8, u8)>) {
 
 test "the rules page lists the best count of a night that has been finished" {
   expect not screen_after("?").contains("hid 0")
-  expect screen_after("{"z".repeat(70)}?").contains("The Pastures of Pieria     hid 0")
+  expect screen_after("{lose}?").contains("The Pastures of Pieria     hid 0")
 }
 
 test "a night that's won shows the whole herd hidden, and so does the rules page" {
   var app = App.new(1)
   app.close_rules()
   while app.page() == :night {
-    app.play(drover.next_action(app.night, :at_forks([Cell { x: 12, y: 7 }])))
+    app.play(drover.next_action(app.night, :at_forks([first_fork])))
   }
 
   expect page(app).text().contains("hidden 5  loose 0  caught 0")
   app.open_rules()
   expect page(app).text().contains("The Pastures of Pieria     hid 5")
 }
-
-const win = "dddddddzsdzddssdadwccdsasaassaasssdddddddddddddwwwwwdwwddwddddddzsddsdsssddsw"
 
 test "a false trail left at a trot can win a night on which the herd is never turned" {
   expect screen_after(win).contains("You hid 5 of 5 cattle.")
@@ -242,9 +241,6 @@ test "each night can be drawn at every beat of a chase" {
 
   expect seen_chasing and page(app).text().contains("You hid")
 }
-
-// Waits until any night has ended.
-const lose = "z".repeat(200)
 
 test "going on from night 5 leads to the wilds, which the rules page then lists" {
   heading = screen_after("?5{lose}\r").lines()[0]

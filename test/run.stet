@@ -5,9 +5,9 @@ import net
 import settings
 import tasks
 import extra/tui
+import ./keys { lose, win }
 
 const saved_file: Path = ".local/share/backward-herd/best.json"
-const win = "dddddddzsdzddssdadwccdsasaassaasssdddddddddddddwwwwwdwwddwddddddzsddsdsssddsw"
 
 // Plays the program's output on `screen`, which is a terminal emulator, until that shows `text`.
 fn wait_for(terminal: net.Conn, edit screen: tui.Pane, text: Str) {
@@ -55,14 +55,14 @@ fn play_nights() {
   wait_for(terminal, edit screen, "The herd walks BACKWARD.")
 
   // Hermes stands still until Apollo has taken back the whole herd.
-  terminal.add("z".repeat(200).bytes)
+  terminal.add(lose.bytes)
   wait_for(terminal, edit screen, "You hid 0 of 5 cattle. Apollo took back 5.")
   wait_for(terminal, edit screen, "━")
   terminal.add("\r".bytes)
   wait_for(terminal, edit screen, "Night 2")
 
   // The last night has the largest herd.
-  terminal.add("?n99\r{"z".repeat(200)}h{" ".repeat(250)}".bytes)
+  terminal.add("?n99\r{lose}h{" ".repeat(250)}".bytes)
   wait_for(terminal, edit screen, "You hid 8 of 8 cattle.")
 
   // Its drive is taken over, and the herd is then left to Apollo.
@@ -70,7 +70,7 @@ fn play_nights() {
   wait_for(terminal, edit screen, "t take over")
   terminal.add("t ".bytes)
   wait_for(terminal, edit screen, "The herd walks BACKWARD.")
-  terminal.add("z".repeat(200).bytes)
+  terminal.add(lose.bytes)
   wait_for(terminal, edit screen, "You hid 0 of 8 cattle.")
   terminal.add("q".bytes)
   check_clean_end(child, terminal)
