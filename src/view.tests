@@ -1,31 +1,15 @@
-// A Session runs the view with no terminal.
 import /test/keys { lose, win }
 import ./campaign { Stage }
+import ./drawn { place_of }
 import ./drover
 import ./first_night { first_fork }
+import ./grid { Heading }
+import ./headless { Game, screen_after, screen_of }
 import ./story { Chapter }
-
-fn render(edit session: ui.Session, edit app: App) -> Text {
-  session.render((edit provider) => with ui.View = edit provider { show(edit app) }).text()
-}
-
-// Returns the text on the screen after the first night is begun and these keys are typed.
-fn screen_after(keys: Str, size: (Int, Int) = (80, 24)) -> Text {
-  var app = App.new(1), session = ui.Session.new(size)
-  _ = render(edit session, edit app)
-  session.send_keys("\r{keys}")
-  render(edit session, edit app)
-}
 
 test "an arrow or a letter moves Hermes" {
   expect screen_after("").contains("░░}H")
   expect not screen_after(each("d", "\x1b[C")).contains("░░}H")
-}
-
-// The column and row of the screen at which this text first appears.
-fn place_of(screen: Str, text: Str) -> (Int, Int) {
-  row = screen.lines().find_where(line => line.contains(text)) else panic("{text} isn't shown")
-  (screen.lines()[row].cut_text(text).0.char_count(), row)
 }
 
 test "each arrow and each of w, a, s and d walks Hermes its own way on the screen" {
@@ -44,13 +28,10 @@ test "each arrow and each of w, a, s and d walks Hermes its own way on the scree
 }
 
 test "z waits, c calls and space turns the herd, and no other key plays" {
-  var app = App.new(1), session = ui.Session.new((80, 24))
-  _ = render(edit session, edit app)
-
   // Hermes overtakes the backing herd, so that a call and a wait differ.
-  session.send_keys("\r {"d".repeat(16)}")
-  _ = render(edit session, edit app)
-  expect app.night.has_straggler()
+  var game = Game.new()
+  game.press("\r {"d".repeat(16)}")
+  expect game.app.night.has_straggler()
 
   (key, action) = each(
     ("z", some(Action.wait)),
@@ -58,23 +39,19 @@ test "z waits, c calls and space turns the herd, and no other key plays" {
     (" ", some(Action.turn_herd)),
     ("x1\r\t", none),
   )
-  var expected = copy app.night
+  var expected = copy game.app.night
   if action is some(meant) { expected.play(meant) }
-  session.send_keys(key)
-  _ = render(edit session, edit app)
-  expect app.night.herd == expected.herd and app.night.beat == expected.beat
-  expect app.night.hermes == expected.hermes and app.page() == :night
+  game.press(key)
+  expect game.app.night.herd == expected.herd and game.app.night.beat == expected.beat
+  expect game.app.night.hermes == expected.hermes and game.app.page() == :night
 }
 
 test "q quits from every page" {
-  var app = App.new(1), session = ui.Session.new(each((80, 24), (20, 5)))
-  _ = render(edit session, edit app)
-  session.send_keys(each("", "n4", "\r", "\r{lose}", "\r{lose}h "))
-  _ = render(edit session, edit app)
-  expect not session.has_quit()
-  session.send_keys("q")
-  _ = render(edit session, edit app)
-  expect session.has_quit()
+  var game = Game.new(each((80, 24), (20, 5)))
+  game.press(each("", "n4", "\r", "\r{lose}", "\r{lose}h "))
+  expect not game.session.has_quit()
+  game.press("q")
+  expect game.session.has_quit()
 }
 
 test "with Caps Lock on, D walks and R restarts" {
@@ -86,11 +63,9 @@ test "with Caps Lock on, D walks and R restarts" {
 // What's on the screen after a key, once the terminal is large enough, and whether the game has
 // quit.
 fn outcome(take app: App, size: (Int, Int), key: Char) -> (Text, Bool) {
-  var session = ui.Session.new(size)
-  _ = render(edit session, edit app)
-  session.send_keys("{key}")
-  _ = render(edit session, edit app)
-  (page(app).text(), session.has_quit())
+  var game = Game.new(size, app)
+  game.press("{key}")
+  (screen_of(game.app), game.session.has_quit())
 }
 
 test "every letter does the same in either case, on every page and in a terminal of any size" {
@@ -116,10 +91,9 @@ test "r begins the chosen night again, even from its ending, and escape closes t
   expect screen_after("?3{lose}r")
     == screen_after("?3").replace("Kithairon        ", "Kithairon  best 0")
 
-  var app = App.new(1), session = ui.Session.new((80, 24))
-  _ = render(edit session, edit app)
-  session.send_event(:key(:escape, :plain))
-  expect render(edit session, edit app) == screen_after("")
+  var game = Game.new()
+  game.send(:key(:escape, :plain))
+  expect game.screen == screen_after("")
 }
 
 test "a cow shows which way it faces, and leaves arrows behind it" {
@@ -166,18 +140,17 @@ test "a small terminal is asked to grow" {
 }
 
 test "the night ends with a count, and a map that's traced out a step at a time" {
-  var app = App.new(1), session = ui.Session.new((80, 24))
-  expect render(edit session, edit app).contains("HERMES AND THE BACKWARD HERD")
-  session.send_keys("\r{lose}")
-  screen = render(edit session, edit app)
-  expect screen.contains("You hid 0 of 5 cattle. Apollo took back 5.")
-  expect screen.contains("and never left the road.") and not screen.contains("━")
+  var game = Game.new()
+  expect game.screen.contains("HERMES AND THE BACKWARD HERD")
+  game.press("\r{lose}")
+  expect game.screen.contains("You hid 0 of 5 cattle. Apollo took back 5.")
+  expect game.screen.contains("and never left the road.") and not game.screen.contains("━")
   for _ in 0..10 {
-    session.advance(trace_time)
-    _ = render(edit session, edit app)
+    game.session.advance(trace_time)
+    game.render()
   }
 
-  expect render(edit session, edit app).contains("┏━━━━━┓") and session.next_timeout() is none
+  expect game.screen.contains("┏━━━━━┓") and game.session.next_timeout() is none
 }
 
 test "reading the rules doesn't disturb the night, and r begins it again" {
@@ -200,12 +173,12 @@ test "a large terminal has the game in its middle" {
 
 test "any keys leave a page on the screen" (choices: List<(u8, u8)>) {
   set_time_limit(120s)
-  var app = App.new(1), session = ui.Session.new((80, 24))
-  _ = render(edit session, edit app)
+  var game = Game.new()
   for (choice, times) in choices.first_items(12) {
-    events = session.active_events().filter(event => event is not :key(:char('q' | 'Q'), _))
-    for _ in 0..=times % 16 { session.send_event(events[choice % events.size]) }
-    expect render(edit session, edit app).contains("q quit")
+    events = game.session.active_events().filter(event => event is not :key(:char('q' | 'Q'), _))
+    for _ in 0..=times % 16 { game.session.send_event(events[choice % events.size]) }
+    game.render()
+    expect game.screen.contains("q quit")
   }
 }
 
@@ -221,9 +194,9 @@ test "a night that's won shows the whole herd hidden, and so does the rules page
     app.play(drover.next_action(app.night, :at_forks([first_fork])))
   }
 
-  expect page(app).text().contains("hidden 5  loose 0  caught 0")
+  expect screen_of(app).contains("hidden 5  loose 0  caught 0")
   app.open_rules()
-  expect page(app).text().contains("The Pastures of Pieria     hid 5")
+  expect screen_of(app).contains("The Pastures of Pieria     hid 5")
 }
 
 test "a false trail left at a trot can win a night on which the herd is never turned" {
@@ -236,10 +209,10 @@ test "each night can be drawn at every beat of a chase" {
   app.begin(each(1, 2, 3, 4, 5, 6, 30, 99))
   while app.page() == :night {
     app.play(drover.next_action(app.night, :everywhere))
-    if page(app).text().contains("Apollo has seen the herd!") { seen_chasing = true }
+    if screen_of(app).contains("Apollo has seen the herd!") { seen_chasing = true }
   }
 
-  expect seen_chasing and page(app).text().contains("You hid")
+  expect seen_chasing and screen_of(app).contains("You hid")
 }
 
 test "going on from night 5 leads to the wilds, which the rules page then lists" {
@@ -291,14 +264,13 @@ test "an empty or zero number is refused, and the question is asked again" {
 }
 
 test "escape leaves the question for the rules, and the night that was being played is still there" {
-  var app = App.new(1), session = ui.Session.new((80, 24))
-  _ = render(edit session, edit app)
-  session.send_keys("\rzz?n\r0\r4")
-  session.send_event(:key(:escape, :plain))
-  expect render(edit session, edit app) == screen_after("zz?")
+  var game = Game.new()
+  game.press("\rzz?n\r0\r4")
+  game.send(:key(:escape, :plain))
+  expect game.screen == screen_after("zz?")
   key = each("\r", "n")
-  session.send_keys(key)
-  expect render(edit session, edit app) == screen_after("zz?{key}")
+  game.press(key)
+  expect game.screen == screen_after("zz?{key}")
 }
 
 test "going on from night 99 leads to the rules" {
@@ -344,7 +316,7 @@ table key_named(line: Str) -> Str {
   "Watching: wait."          => "z"
   "Watching: turn the herd." => " "
   "Watching: call."          => "c"
-  else                       => ""
+  else                       => panic("no key is named by {line}")
 }
 
 test "a player who types what the advice line names, and has the same stumbles, sees the same night" {
@@ -352,14 +324,14 @@ test "a player who types what the advice line names, and has the same stumbles, 
   var app = App.new(1)
   app.begin(each(1, 5, 6, 99))
   app.watch()
-  var night = copy app.night
+
+  // A drive that's taken over at once is the player's own night, with the drive's stumbles.
+  var own = Game.new(app: app)
+  own.press("t")
   app.watch_on()
   while app.page() == :watching {
-    key = key_named(page(app).text().lines()[22].trim()).char_list()[0]
-    (_, action) =
-      action_keys.first_where(((pressed, _)) => pressed == :char(key)) else panic("no key")
-    night.play(action)
-    expect night.hermes == app.night.hermes and night.herd == app.night.herd
+    own.press(key_named(screen_of(app).lines()[22].trim()))
+    expect own.app.night.hermes == app.night.hermes and own.app.night.herd == app.night.herd
     app.watch_on()
   }
 }
@@ -470,23 +442,23 @@ test "wherever a drive is taken over, the screen says that it earns no best just
   watched.begin(each(1, 5, 99))
   watched.watch()
   while watched.page() == :watching {
-    expect not page(watched).text().contains("Taken over")
+    expect not screen_of(watched).contains("Taken over")
     var app = copy watched
     app.take_over()
-    is_told = page(app).text().contains("Taken over, so this night earns no best.")
+    is_told = screen_of(app).contains("Taken over, so this night earns no best.")
 
     // Turning the herd takes no time, and nor does walking into a cliff, but they're actions too.
-    for (_, action) in action_keys {
+    for action in Heading.all.map(way => Action.walk(way)) + [Action.wait, :turn_herd, :call] {
       var acted = copy app
       acted.play(action)
-      expect not page(acted).text().contains("Taken over, so")
+      expect not screen_of(acted).contains("Taken over, so")
     }
 
     while app.page() == :night { app.play(:wait) }
     expect is_told == app.best.counts.is_empty()
-    expect is_told == page(app).text().contains("Taken over: no best")
+    expect is_told == screen_of(app).contains("Taken over: no best")
     watched.watch_on()
   }
 
-  expect not page(watched).text().contains("Taken over")
+  expect not screen_of(watched).contains("Taken over")
 }
