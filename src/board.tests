@@ -2,6 +2,7 @@ import colors
 import ./campaign { Stage }
 import ./drawn { glyph_at }
 import ./drover
+import ./headless { screen_after }
 import ./story { Chapter }
 
 // These are clockwise from north, and are written out again so that a slip in the board's shows.
@@ -184,3 +185,11 @@ test "a print that points away from the cave has the color of a backing cow" {
   expect print_color(night, Cell { x: 9, y: 7 }, :east) == palette.trotting
   expect print_color(night, Cell { x: 9, y: 7 }, :west) == palette.backing
 }
+
+test "a cow shows which way it faces, and leaves arrows behind it" {
+  expect screen_after("dd").contains("→ → Ω►")
+  expect screen_after("dd ").contains("→ → ◄Ω")
+  expect screen_after("dd dz").contains("← ")
+}
+
+test "a fork shows which way Apollo will go" { expect screen_after("").contains("☼↑") }

@@ -1,7 +1,8 @@
 import random
 import ./campaign { Stage }
 import ./chart { Chart }
-import ./drawn { text_of }
+import ./drawn { place_of, text_of }
+import ./headless { screen_after }
 import ./night { Hours }
 
 test "the tally counts each fate" {
@@ -45,4 +46,35 @@ test "it says to call a straggler just when a call would move it" (stage: Stage,
     night.play(:call)
     expect says_to_call == (is_behind and night.herd.cows[0].at != cow)
   }
+}
+
+test "the status lines follow the night" {
+  expect screen_after("").contains("hidden 0  loose 5  caught 0")
+  expect screen_after("zz").contains("The herd trots forward.   Apollo sets out in 32.")
+  expect screen_after(" ").contains("BACKWARD")
+  expect screen_after(" {"d".repeat(16)}").contains("A cow is behind you.")
+  expect screen_after("z".repeat(35)).contains("Apollo has caught a cow!")
+}
+
+test "it doesn't say to call a cow that's out of earshot" {
+  screen = screen_after("?3ccccccdddddddwwwwwaswwwwwww")
+  expect screen.contains("A cow is behind you") and not screen.contains("press c")
+}
+
+test "it says that Apollo runs after a glimpse, between losing sight of a cow and catching it" {
+  (waits, line) = each(
+    ("zz", "Apollo is reading the tracks."),
+    ("zzz", "Apollo has seen the herd!"),
+    ("zzzz", "Apollo runs after a glimpse."),
+    ("zzzzz", "Apollo has caught a cow!"),
+  )
+  expect screen_after("?5waassswaaaaaazaaaaaadddddwdd{waits}").contains(line)
+}
+
+test "the line about a glimpse leaves the moon's track whole" {
+  screen = screen_after("?4awwzwwzwwdddddddssssswdddddzzzzdddddddddddddd")
+
+  // A cell is two columns wide, and the board is below the heading.
+  expect place_of(screen, "☼A") == (28 * 2, 14 + 1)
+  expect screen.contains("Apollo runs after a glimpse.  ···☾············· dawn")
 }

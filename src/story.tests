@@ -1,7 +1,9 @@
 import /survey/seer
+import /test/keys { win }
 import ./campaign { Stage }
 import ./drover { Plan }
 import ./grid { Heading }
+import ./headless { screen_after }
 import ./night { Action }
 import ./shape
 import ./trail
@@ -196,4 +198,8 @@ fn play_checked(edit night: Night, action: Action) {
   expect Set.of(standing).size == standing.size
   expect night.land.is_open(night.hermes) and night.hermes.distance_to(hermes) <= 1
   expect night.apollo.journey[walked..].all(cell => night.land.is_open(cell))
+}
+
+test "a false trail left at a trot can win a night on which the herd is never turned" {
+  expect screen_after(win).contains("You hid 5 of 5 cattle.")
 }
