@@ -33,6 +33,12 @@ test "going on from night 99 leads to the rules" {
   expect screen_after("?n99\r{lose}\r").contains("HERMES AND THE BACKWARD HERD")
 }
 
+test "after night 99, enter begins night 1, even if that one is won" {
+  keys = "?1{win}?n99\r{lose}\r"
+  expect screen_after(keys).contains("Won 1 of 99") and not screen_after(keys).contains("The Wilds")
+  expect screen_after("{keys}\r").starts_with(" Night 1  The Pastures of Pieria  best 5 ")
+}
+
 test "the rules page lists the best count of a night that has been finished" {
   expect not screen_after("?").contains("hid 0")
   expect screen_after("{lose}?").contains("The Pastures of Pieria     hid 0")

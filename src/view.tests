@@ -118,6 +118,23 @@ test "a small terminal is asked to grow" {
   expect screen_after("", each((79, 24), (80, 23))).contains("at least 80 by 24")
 }
 
+test "a terminal that shrinks mid-night ignores the keys, and has the same screen once it's restored" {
+  var game = Game.new()
+  game.press("1ddd")
+  before = copy game.screen
+  expect before.contains("Apollo sets out in 31.")
+
+  game.session.resize((79, 24))
+  for keys in ["", "dd", " ", "r", "?"] {
+    game.press(keys)
+    expect game.screen.trim() == "Make the terminal at least 80 by 24, or press q to quit."
+  }
+
+  game.session.resize((80, 24))
+  game.render()
+  expect game.screen == before
+}
+
 test "a large terminal has the game in its middle" {
   expect screen_after("", (120, 40)).lines()[8].starts_with("{" ".repeat(21)}Night 1")
 }

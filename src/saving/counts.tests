@@ -1,7 +1,7 @@
 // Which counts are saved, and what a later game makes of them.
-import server/scenarios
+import server/scenarios { read_file, write_file }
 import /test/keys { lose, win }
-import ./machine { at_home, is_saved, new_game, press, quit, screen }
+import ./machine { at_home, is_saved, new_game, press, quit, saved_file, screen }
 
 test "a new run has the best count, and enter begins the lowest night that isn't won"
     with scenarios {
@@ -16,6 +16,40 @@ test "a new run has the best count, and enter begins the lowest night that isn't
     press(second, "\r", "Night 2 ")
     press(second, "?1", "Night 1  The Pastures of Pieria  best 5")
     quit(second)
+  })
+}
+
+test "a file that lists a night twice has its higher count, and is written again in order"
+    with scenarios {
+  at_home(() => {
+    write_file(
+      saved_file,
+      `{"best": [{"night": 2, "hidden": 6}, {"night": 1, "hidden": 5}, {"night": 2, "hidden": 3}]}`,
+    )
+    game = new_game()
+    expect screen(game).contains("2 The Meadows of Onchestus   hid 6")
+    expect screen(game).contains("Won 2 of 99") and not screen(game).contains("being saved")
+    expect read_file(saved_file)
+      == `{"best":[{"night":1,"hidden":5},{"night":2,"hidden":6}]}` + "\n"
+    press(game, "\r", "Night 3 ")
+    quit(game)
+  })
+}
+
+test "once the story is won, a new run lists the wild night that enter begins" with scenarios {
+  at_home(() => {
+    counts = [(1, 5), (2, 6), (3, 7), (4, 7), (5, 8), (6, 4)].map(
+      ((night, hidden)) => "\{\"night\":{night},\"hidden\":{hidden}}"
+    )
+    write_file(saved_file, "\{\"best\":[{counts.join(",")}]}")
+    game = new_game()
+    expect screen(game).contains("Won 5 of 99")
+    expect screen(game).lines()[17].contains("5 The Sands of Pylos")
+    expect screen(game).lines()[18].contains(" 6 The Wilds of Arcadia       hid 4")
+    press(game, "\r", "Night 6 ")
+    expect screen(game).lines()[0].contains("best 4")
+      and screen(game).lines()[0].contains("loose 5")
+    quit(game)
   })
 }
 
