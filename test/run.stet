@@ -1,5 +1,6 @@
 // Types into the built program, PROGRAM, on a terminal of its own, and checks what it draws.
 import exec
+import file_details
 import io
 import net
 import settings
@@ -7,15 +8,20 @@ import tasks
 import extra/tui
 import ./keys { lose, win }
 
+// The script's own folder is empty, and keeps the game away from the real best counts.
+const home = exec.EnvVar { name: "HOME", value: "." }
+const saved_folder: Path = ".local/share/backward-herd"
 const saved_file: Path = ".local/share/backward-herd/best.json"
+const second_night_won = `{"best":[{"night":2,"hidden":6}]}`
 const not_saving = "Best counts aren't being saved."
+
+fn program() -> Path { settings.path("PROGRAM") else panic("PROGRAM isn't set") }
 
 // `screen` is a terminal emulator, which is given all that the game has drawn so far.
 type Game { child: exec.Child, terminal: net.ConnId, screen: tui.Pane }
 
 // Starts the game, and waits for its rules page to show `greeting`.
 fn Game.start(greeting: Str, take limits: List<exec.ResourceLimit> = []) -> Game {
-  program = settings.program("PROGRAM") else panic("PROGRAM isn't set")
   options = exec.Start {
     input: :terminal,
     output: :terminal,
@@ -23,20 +29,21 @@ fn Game.start(greeting: Str, take limits: List<exec.ResourceLimit> = []) -> Game
     rows: 24,
     columns: 80,
     limits,
-    // The script's own folder is empty, and keeps the game away from the real best counts.
-    settings: [exec.EnvVar { name: "HOME", value: "." }],
+    settings: [home],
     input_permit: exec.any_input(),
   }
 
-  :started(child) = exec.start(program, options) else panic("it didn't start")
+  :started(child) = exec.start("{program()}", options) else panic("it didn't start")
   terminal = Exec.stream(child, :input) else panic("it has no terminal")
   var game = Game { child, terminal, screen: tui.Pane.new(80, 24, 0) }
   game.wait_for(greeting)
   game
 }
 
+fn Game.shows(self, text: Str) -> Bool { @screen.frame(0).text().contains(text) }
+
 fn Game.wait_for(edit self, text: Str) {
-  while not @screen.frame(0).text().contains(text) {
+  while not @shows(text) {
     output = tasks.limit_waits(10s, () => @terminal.next()) catch _ { none }
     _ = @screen.push(output else panic("it didn't show {text}, but {@screen.frame(0).text()}"))
   }
@@ -56,9 +63,25 @@ fn Game.quit(edit self, farewell: Str = "") {
   if not exec.wait_for_end(@child) is :exited(0) { panic("it didn't end cleanly") }
 }
 
-fn check_saved(expected: Str) {
-  saved = io.read_text(saved_file).trim()
+fn check_saved(expected: Str, file: Path = saved_file) {
+  saved = io.read_text(file).trim()
   if saved != expected { panic("it saved {saved}") }
+}
+
+fn answer_arguments() {
+  options = exec.Start { settings: [home] }
+  help = exec.run("{program()} --help", options, timeout: 10s)
+  if help.status is not :exited(0) or not help.unchecked_output.starts_with("usage: hermes") {
+    panic("it gave no help")
+  }
+
+  refusal = exec.run("{program()} 42", options, timeout: 10s)
+  if refusal.status is not :exited(2)
+      or refusal.error != "hermes: it doesn't take any operands (see --help)\n".bytes {
+    panic("it didn't refuse an operand")
+  }
+
+  if not io.list_names(".").is_empty() { panic("it wrote in the home folder") }
 }
 
 fn play_nights() {
@@ -102,8 +125,39 @@ fn close_terminal_on_unsaved_win() {
   check_saved(`{"best":[{"night":1,"hidden":5}]}`)
 }
 
+// The limits in package.stet don't let a link lead out of the game's folder.
+fn ignore_linked_file() {
+  io.remove(saved_file)
+  io.make_folders("dotfiles")
+  io.save("dotfiles/best.json", second_night_won)
+  file_details.make_symlink("../../../dotfiles/best.json", saved_file)
+  var game = Game.start(not_saving)
+  game.wait_for("Won 0 of 99")
+  game.quit()
+  if file_details.link_target(saved_file) != "../../../dotfiles/best.json".bytes
+      or io.read_text("dotfiles/best.json") != second_night_won {
+    panic("it changed the link or its file")
+  }
+}
+
+fn use_linked_folder() {
+  io.remove_tree(saved_folder)
+  io.make_folders("dotfiles")
+  io.save("dotfiles/best.json", second_night_won)
+  file_details.make_symlink("../../dotfiles", saved_folder)
+  var game = Game.start("Won 1 of 99")
+  game.wait_for("q quit")  // This is the last line, so any warning has been drawn.
+  if game.shows(not_saving) { panic("it warned of a linked folder") }
+  game.press("1{win}", "You hid 5 of 5 cattle.")
+  game.quit()
+  check_saved(`{"best":[{"night":1,"hidden":5},{"night":2,"hidden":6}]}`, "dotfiles/best.json")
+}
+
 fn main() {
+  answer_arguments()
   play_nights()
   win_with_no_room()
   close_terminal_on_unsaved_win()
+  ignore_linked_file()
+  use_linked_folder()
 }
