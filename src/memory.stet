@@ -13,7 +13,6 @@ data Count { night: Number, hidden: Size }
 Saved is Json { is_saved = true }
 
 data Damaged {}
-data NoHome {}
 
 // How long to wait for another game to finish saving, while the screen is frozen. That game may
 // have been stopped halfway.
@@ -32,45 +31,94 @@ pub table Outcome | is_kept: Bool {
   failed          | false
 }
 
+// How an update of the file ended. Games take turns to update it.
+type Update =
+  | done
+  | busy     // Another game had the turn for all of the wait.
+  | refused  // Something else kept this game from its turn.
+  | failed_in_turn
+
 // Adds the file's counts to these, and saves them all.
 pub fn exchange(edit best: Best, wait: Duration = patience) -> Outcome {
   claim never_falls(old best, best)
 
-  read_and_save(edit best, wait) catch _ { :failed }
+  folder = find_folder() else return :failed
+
+  // This comes first, since a file that can't be written may still have counts to show.
+  found = load(file_in(folder)) catch _ { return :failed }
+  best.merge(found)
+
+  io.make_folders(folder) catch _ { return :failed }
+  if best == found {
+    save_nothing_new(folder, edit best, wait)
+  } else {
+    save_news(folder, edit best, wait)
+  }
 }
 
-fn read_and_save(edit best: Best, wait: Duration) -> Outcome {
-  folder = settings.path("HOME/.local/share/backward-herd") else fail NoHome {}
-  file: Path = "{folder}/best.json"
+// This is none if HOME isn't set, or can't be used.
+fn find_folder() -> Path? {
+  settings.path("HOME/.local/share/backward-herd") catch _ { none }
+}
 
-  // A file that can't be written may still have counts to show.
-  found = load(file)
-  best.merge(found)
-  has_news = best != found
+fn file_in(folder: Path) -> Path { "{folder}/best.json" }
 
-  io.make_folders(folder)
+fn save_news(folder: Path, edit best: Best, wait: Duration) -> Outcome {
+  claim never_falls(old best, best)
+
+  match update(folder, edit best, wait) {
+    :done => :saved
+    :busy => :busy
+    :refused | :failed_in_turn => :failed
+  }
+}
+
+// The file already has every count, but this makes sure that they're on the disk, and finds out
+// whether a new best could be saved.
+fn save_nothing_new(folder: Path, edit best: Best, wait: Duration) -> Outcome {
+  claim never_falls(old best, best)
+
+  match update(folder, edit best, wait) {
+    // An update that changes nothing writes nothing, so it wouldn't notice a full disk.
+    :done => if passes_trial(folder, best) { :saved } else { :cannot_add }
+    :busy | :refused => :cannot_add
+    // Even the counts that can be read may not be safely on the disk.
+    :failed_in_turn => :failed
+  }
+}
+
+// Reads the file again in this game's turn, in case another has just saved, and writes every count.
+fn update(folder: Path, edit best: Best, wait: Duration) -> Update {
+  claim never_falls(old best, best)
+
   var had_turn = false
-  io.update(file, wait: wait, contents => {
+  io.update(file_in(folder), wait: wait, contents => {
     had_turn = true
     if contents is some(saved) { best.merge(decode(saved)) }
     encode(best)
   }) catch e {
-    // If it failed in its turn, even the counts that can be read may not be safely on the disk.
-    if had_turn { return :failed }
-    if not has_news { return :cannot_add }
-    return if e is io.Error(error) and error.reason == :busy { :busy } else { :failed }
+    if had_turn { return :failed_in_turn }
+    return if e is io.Error(error) and error.reason == :busy { :busy } else { :refused }
   }
 
-  // An update that changes nothing writes nothing, so it wouldn't notice a full disk.
-  if not has_news {
-    rehearse(folder, file, best) catch _ { return :cannot_add }
-  }
-
-  :saved
+  :done
 }
 
-// Fails if the file couldn't take a count for one more night, and leaves it as it is.
-fn rehearse(folder: Path, file: Path, take best: Best) {
+// Whether the file could take a count for one more night. The file itself is left as it is.
+fn passes_trial(folder: Path, best: Best) -> Bool {
+  {
+    _ = io.open_to_write(file_in(folder), create: false)
+    trial: Path = "{folder}/{trial_prefix}{Random.below(1 << 48)}"
+    io.stage(file_in(folder), encode(with_one_more_night(best)), at: trial)
+    remove_trial_files(folder)
+    true
+  } catch _ {
+    false
+  }
+}
+
+// Adds the highest night that has no count, since the longest number takes the most room.
+fn with_one_more_night(take best: Best) -> Best {
   for number in reverse 1..=campaign.last {
     if not best.counts.has(number) {
       best.raise(number, 0)
@@ -78,10 +126,11 @@ fn rehearse(folder: Path, file: Path, take best: Best) {
     }
   }
 
-  _ = io.open_to_write(file, create: false)
-  io.stage(file, encode(best), at: "{folder}/{trial_prefix}{Random.below(1 << 48)}")
+  best
+}
 
-  // This also removes any that a killed game left behind.
+// Removes this game's, and any that a killed game left behind.
+fn remove_trial_files(folder: Path) {
   for name in io.list_names(folder) {
     if name.starts_with(trial_prefix) { io.remove("{folder}/{name}", durable: false) }
   }
