@@ -15,6 +15,9 @@ pub type Driver =
   | drover(Action?)  // while the player watches, with the action that it played last
   | player_after_drover(has_acted: Bool)  // who took over part way, and so earns no best count
 
+// A save is due from when the player ends a night until just before the screen is next painted.
+pub type Save = due | worked | failed
+
 pub type App {
   pub readonly stage: Stage,
   pub readonly night: Night,
@@ -22,11 +25,9 @@ pub type App {
   // How many cells of Apollo's journey the ending has drawn so far.
   pub readonly traced: Size = 1,
   pub readonly best: Best,
-  // Whether the last try at saving the best counts worked.
-  pub readonly is_saving: Bool = true,
+  pub readonly latest_save: Save = :worked,
   // Whether this run has set or raised a best count that no save has kept yet.
   pub readonly has_unsaved: Bool = false,
-  is_save_due: Bool = false,
   // This is asked on the rules page.
   pub question: Question? = none,
   is_reading_rules: Bool = true,
@@ -52,17 +53,18 @@ pub type App {
     }
   }
 
-pub fn App.new(seed: u64, take best: Best = Best.new()) -> App {
-  stage = Stage.of(best.next_night())
-  App { stage, night: stage.begin(seed), best, seeds: random.new(seed) }
+pub fn App.new(seed: u64) -> App {
+  stage = Stage.of(1)
+  App { stage, night: stage.begin(seed), best: Best.new(), seeds: random.new(seed) }
 }
 
-// Takes up the campaign from the saved counts. It tries a save too, to warn the player in good
-// time.
+// Takes up the campaign where it was left. A save reads the saved counts, and shows in good time
+// whether saving works.
 pub fn App.resume(seed: u64) -> App {
-  var best = Best.new()
-  is_saving = memory.exchange(edit best) == :saved
-  App { ..App.new(seed, best), is_saving }
+  var app = App.new(seed)
+  _ = app.save()
+  stage = Stage.of(app.best.next_night())
+  App { ..app, stage, night: stage.begin(seed) }
 }
 
 pub fn App.save(edit self, wait: Duration = memory.patience) -> memory.Outcome {
@@ -70,7 +72,7 @@ pub fn App.save(edit self, wait: Duration = memory.patience) -> memory.Outcome {
   claim @has_unsaved == (old @has_unsaved and not result.is_kept)
 
   outcome = memory.exchange(edit @best, wait)
-  @is_saving = outcome == :saved
+  @latest_save = if outcome == :saved { :worked } else { :failed }
   if outcome.is_kept { @has_unsaved = false }
   outcome
 }
@@ -79,9 +81,7 @@ pub fn App.save_if_due(edit self) {
   claim @has_unsaved == old @has_unsaved
     or (not @has_unsaved and any memory.exchange returned outcome { outcome.is_kept })
 
-  if not @is_save_due { return }
-  _ = @save()
-  @is_save_due = false
+  if @latest_save == :due { _ = @save() }
 }
 
 pub fn App.page(self) -> Page {
@@ -149,7 +149,7 @@ pub fn App.play(edit self, action: Action) {
 
   // **No finished night goes uncounted,** if the player has had it from its first beat.
   claim if @driver == :player and @night.is_over() and not (old @night).is_over() {
-    @is_save_due
+    @latest_save == :due
       and @best.counts.get(@stage.number()) is some(kept)
       and kept >= @night.herd.count(:hidden)
   }
@@ -158,7 +158,7 @@ pub fn App.play(edit self, action: Action) {
   if @driver is :player_after_drover(_) { @driver = :player_after_drover(true) }
   @night.play(action)
   if not @night.is_over() { return }
-  @is_save_due = true
+  @latest_save = :due
   (number, hidden) = (@stage.number(), @night.herd.count(:hidden))
   if @driver == :player and @best.is_beaten_by(number, hidden) {
     @best.raise(number, hidden)

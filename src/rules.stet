@@ -31,7 +31,7 @@ pub fn draw(edit frame: Frame, app: App) {
   frame.put_row(43, 20, [
     words("Won {app.best.won_count()} of {campaign.last}", palette.cave, bold: true),
   ])
-  if not app.is_saving {
+  if app.latest_save == :failed {
     frame.put_row(43, 21, [words("Best counts aren't being saved.", palette.alarm)])
   }
 

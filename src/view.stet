@@ -1,7 +1,7 @@
 // What the screen shows, and what each key does.
 import extra/term_ui as ui
 import extra/tui { Frame, Key, Run, Style }
-import ./app { App, Driver, Page }
+import ./app { App, Driver, Page, Save }
 import ./board
 import ./ending
 import ./night { Action }
@@ -164,12 +164,12 @@ fn draw_ending(edit frame: Frame, app: App) {
   frame.put_frame(0, 1, map)
   frame.put_row(1, rows - 3, ending.count_line(app.night))
   frame.put_row(1, rows - 2, ending.journey_line(app.night))
-  status.put_right(edit frame, rows - 1, ending_notice(app.driver, app.is_saving))
+  status.put_right(edit frame, rows - 1, ending_notice(app.driver, app.latest_save))
 }
 
-table ending_notice(driver: Driver, is_saving: Bool) -> List<Run> {
-  :player                 | true  => []
-  :player                 | false => [words("Saving failed!", palette.alarm, bold: true)]
-  :player_after_drover(_) | _     => [words("Taken over: no best", palette.hermes)]
-  :drover(_)              | _     => []
+table ending_notice(driver: Driver, save: Save) -> List<Run> {
+  :player                 | :failed => [words("Saving failed!", palette.alarm, bold: true)]
+  :player                 | _       => []
+  :player_after_drover(_) | _       => [words("Taken over: no best", palette.hermes)]
+  :drover(_)              | _       => []
 }
