@@ -11,9 +11,9 @@ pub type Page = rules | question | night | watching | ending
 
 // Who drives the herd.
 pub type Driver =
-  | player  // from the night's first beat
-  | drover(Action?)  // while the player watches, with the action that it played last
-  | player_after_drover(has_acted: Bool)  // who took over part way, and so earns no best count
+  | player               // from the night's first beat
+  | drover(Action?)      // while the player watches, with the action that it played last
+  | player_after_drover  // who took over part way, and so earns no best count
 
 // A save is due from when the player ends a night until just before the screen is next painted.
 pub type Save = due | worked | failed
@@ -22,6 +22,8 @@ pub type App {
   pub readonly stage: Stage,
   pub readonly night: Night,
   pub readonly driver: Driver = :player,
+  // Whether the player has had an action in this night. A watched drive's actions aren't theirs.
+  pub readonly has_player_acted: Bool = false,
   // How many cells of Apollo's journey the ending has drawn so far.
   pub readonly traced: Size = 1,
   pub readonly best: Best,
@@ -107,6 +109,7 @@ pub fn App.watch(edit self) { @start(:drover(none), @stage.winning_seed()) }
 fn App.start(edit self, driver: Driver, seed: u64) {
   @night = @stage.begin(seed)
   @driver = driver
+  @has_player_acted = false
   @traced = 1
   @question = none
   @is_reading_rules = false
@@ -120,9 +123,7 @@ pub fn App.go_on(edit self) {
 }
 
 pub fn App.play(edit self, action: Action) {
-  claim @stage == old @stage
-  claim @driver == old @driver
-    or (old @driver is :player_after_drover(_) and @driver == :player_after_drover(true))
+  claim @stage == old @stage and @driver == old @driver
   claim if @driver is :drover(_) { identical(self, old self) }
 
   // **The rules are the same after taking over.** The night gets just what the action does to it.
@@ -155,7 +156,7 @@ pub fn App.play(edit self, action: Action) {
   }
 
   if @driver is :drover(_) or @night.is_over() { return }
-  if @driver is :player_after_drover(_) { @driver = :player_after_drover(true) }
+  @has_player_acted = true
   @night.play(action)
   if not @night.is_over() { return }
   @latest_save = :due
@@ -195,7 +196,7 @@ pub fn App.take_over(edit self) {
   claim if (old self).page() == :watching and @night.beat == 0 { @driver == :player }
 
   if @page() != :watching { return }
-  @driver = if @night.beat == 0 { :player } else { :player_after_drover(false) }
+  @driver = if @night.beat == 0 { :player } else { :player_after_drover }
 }
 
 // Only claims use this.

@@ -1,5 +1,9 @@
-// The lines of text above and below the board.
+// Words the lines above and below the board, which view.stet lays out. The list of keys is there,
+// beside the keys themselves, and ending.stet words the last map's count and journey.
 import extra/tui { Color, Frame, Run, Style }
+import ./app { App, Driver, Save }
+import ./best { Best }
+import ./campaign { Stage }
 import ./night { Action, Night }
 import ./palette
 
@@ -16,6 +20,16 @@ pub fn put_right(edit frame: Frame, row: Int, runs: [Run]) {
 // A line such as "z wait  q quit", with the keys picked out.
 pub fn key_line(keys: [(Str, Str)]) -> List<Run> {
   keys.flat_map(((key, meaning)) => [words(key, bold: true), words(" {meaning}  ", palette.faint)])
+}
+
+// The night's number and name, and its best count if it has one.
+pub fn title(stage: Stage, best: Best) -> List<Run> {
+  count = if best.counts.get(stage.number()) is some(hidden) { "  best {hidden}" } else { "" }
+  [
+    words("Night {stage.number()}  ", palette.faint),
+    words(stage.title(), bold: true),
+    words(count, palette.cave),
+  ]
 }
 
 pub fn tally(night: Night) -> List<Run> {
@@ -50,8 +64,17 @@ pub fn pursuit(night: Night) -> Run {
   }
 }
 
+pub fn advice_line(app: App) -> Run {
+  match app.driver {
+    :drover(played) => commentary(played)
+    :player_after_drover if not app.has_player_acted =>
+      words("Taken over, so this night earns no best. Press r for one that does.", palette.hermes)
+    :player | :player_after_drover => advice(app.night, app.stage.hint())
+  }
+}
+
 // What to do about a straggler, or else the night's hint.
-pub fn advice(night: Night, hint: Str) -> Run {
+fn advice(night: Night, hint: Str) -> Run {
   if not night.has_straggler() { return words(hint, palette.faint) }
   remedy = if night.can_call_straggler() {
     "Get around it, or press c to call it past you."
@@ -64,7 +87,7 @@ pub fn advice(night: Night, hint: Str) -> Run {
 
 // Takes the place of the advice while the player watches, and names the action that was just
 // played.
-pub fn commentary(played: Action?) -> Run {
+fn commentary(played: Action?) -> Run {
   action =
     played else return words("Press space to see each action of a winning drive.", palette.hermes)
   name = match action {
@@ -85,4 +108,12 @@ pub fn moon(night: Night) -> List<Run> {
     words("☾", bold: true),
     words("{"·".repeat(moon_track - gone)} dawn", palette.faint),
   ]
+}
+
+// What the last map says to the right of its keys.
+pub table ending_notice(driver: Driver, save: Save) -> List<Run> {
+  :player              | :failed => [words("Saving failed!", palette.alarm, bold: true)]
+  :player              | _       => []
+  :player_after_drover | _       => [words("Taken over: no best", palette.hermes)]
+  :drover(_)           | _       => []
 }

@@ -1,14 +1,14 @@
 // What the screen shows, and what each key does.
 import extra/term_ui as ui
-import extra/tui { Frame, Key, Run, Style }
-import ./app { App, Driver, Page, Save }
+import extra/tui { Frame, Key, Style }
+import ./app { App, Page }
 import ./board
 import ./ending
 import ./night { Action }
 import ./palette
 import ./question { Question }
 import ./rules
-import ./status { words }
+import ./status
 
 const columns = board.columns
 const rows = board.rows + 4
@@ -125,17 +125,7 @@ fn page(app: App) -> Frame {
 }
 
 fn draw_heading(edit frame: Frame, app: App) {
-  best = if app.best.counts.get(app.stage.number()) is some(hidden) {
-    "  best {hidden}"
-  } else {
-    ""
-  }
-
-  frame.put_row(1, 0, [
-    words("Night {app.stage.number()}  ", palette.faint),
-    words(app.stage.title(), bold: true),
-    words(best, palette.cave),
-  ])
+  frame.put_row(1, 0, status.title(app.stage, app.best))
   status.put_right(edit frame, 0, status.tally(app.night))
 }
 
@@ -147,14 +137,7 @@ fn draw_night(edit frame: Frame, app: App) {
   frame.put_row(1, rows - 3, [status.gait(app.night)])
   frame.put_row(27, rows - 3, [status.pursuit(app.night)])
   status.put_right(edit frame, rows - 3, status.moon(app.night))
-  advice = match app.driver {
-    :player | :player_after_drover(true) => status.advice(app.night, app.stage.hint())
-    :player_after_drover(false) =>
-      words("Taken over, so this night earns no best. Press r for one that does.", palette.hermes)
-    :drover(played) => status.commentary(played)
-  }
-
-  frame.put_row(1, rows - 2, [advice])
+  frame.put_row(1, rows - 2, [status.advice_line(app)])
 }
 
 fn draw_ending(edit frame: Frame, app: App) {
@@ -164,12 +147,5 @@ fn draw_ending(edit frame: Frame, app: App) {
   frame.put_frame(0, 1, map)
   frame.put_row(1, rows - 3, ending.count_line(app.night))
   frame.put_row(1, rows - 2, ending.journey_line(app.night))
-  status.put_right(edit frame, rows - 1, ending_notice(app.driver, app.latest_save))
-}
-
-table ending_notice(driver: Driver, save: Save) -> List<Run> {
-  :player                 | :failed => [words("Saving failed!", palette.alarm, bold: true)]
-  :player                 | _       => []
-  :player_after_drover(_) | _       => [words("Taken over: no best", palette.hermes)]
-  :drover(_)              | _       => []
+  status.put_right(edit frame, rows - 1, status.ending_notice(app.driver, app.latest_save))
 }
