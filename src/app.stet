@@ -5,7 +5,7 @@ import ./campaign { Number, Stage }
 import ./drover
 import ./memory
 import ./night { Action, Night }
-import ./question { Question }
+import ./question { Digit, Question }
 
 pub type Page = rules | question | night | watching | ending
 
@@ -31,7 +31,7 @@ pub type App {
   // Whether this run has set or raised a best count that no save has kept yet.
   pub readonly has_unsaved: Bool = false,
   // This is asked on the rules page.
-  pub question: Question? = none,
+  pub readonly question: Question? = none,
   is_reading_rules: Bool = true,
   seeds: Rng,
 }
@@ -97,6 +97,23 @@ pub fn App.page(self) -> Page {
 pub fn App.open_rules(edit self) { @is_reading_rules = true }
 
 pub fn App.close_rules(edit self) { @is_reading_rules = false }
+
+pub fn App.open_question(edit self) { @question = Question.new() }
+
+pub fn App.close_question(edit self) { @question = none }
+
+pub fn App.type_digit(edit self, digit: Digit) {
+  if edit @question is some(asked) { asked.type_digit(digit) }
+}
+
+pub fn App.erase_digit(edit self) {
+  if edit @question is some(asked) { asked.erase() }
+}
+
+// Begins the night that has been typed, if there is one.
+pub fn App.answer_question(edit self) {
+  if edit @question is some(asked) and asked.answer() is some(number) { @begin(number) }
+}
 
 pub fn App.begin(edit self, number: Number) {
   @stage = Stage.of(number)

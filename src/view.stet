@@ -6,7 +6,6 @@ import ./board
 import ./ending
 import ./night { Action }
 import ./palette
-import ./question { Question }
 import ./rules
 import ./status
 
@@ -72,7 +71,7 @@ fn handle_events(edit app: App) {
         if is_pressed(:char(digit)) { app.begin(i + 1) }
       }
 
-      if is_pressed(:char('n')) { app.question = Question.new() }
+      if is_pressed(:char('n')) { app.open_question() }
       return
     }
     :question => return handle_question(edit app)
@@ -95,15 +94,14 @@ fn handle_events(edit app: App) {
 }
 
 fn handle_question(edit app: App) {
-  edit asked = app.question else panic("the question is showing")
   for digit, key in "0123456789".char_list() {
-    if is_pressed(:char(key)) { asked.type_digit(digit) }
+    if is_pressed(:char(key)) { app.type_digit(digit) }
   }
 
   // Some terminals send Ctrl-H for the backspace key.
-  if is_pressed(:backspace) or ui.is_pressed(:char('h'), mods: :ctrl) { asked.erase() }
-  if is_pressed(:enter) and asked.answer() is some(number) { app.begin(number) }
-  if is_pressed(:escape) { app.question = none }
+  if is_pressed(:backspace) or ui.is_pressed(:char('h'), mods: :ctrl) { app.erase_digit() }
+  if is_pressed(:enter) { app.answer_question() }
+  if is_pressed(:escape) { app.close_question() }
 }
 
 fn clear(edit frame: Frame) {

@@ -91,7 +91,7 @@ test "every letter does the same in either case, on every page and in a terminal
   // Hermes overtakes the backing herd, so that a call and a wait differ.
   app.play(:turn_herd)
   for _ in 0..16 { app.play(:walk(:east)) }
-  if shown == :question { app.question = Question.new() }
+  if shown == :question { app.open_question() }
   if shown is not :rules | :question { app.close_rules() }
   if shown == :watching { app.watch() }
   while app.page() != shown { app.play(:wait) }
