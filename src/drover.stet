@@ -1,4 +1,5 @@
-// A simple player, which keeps behind the last cow and never looks ahead.
+// A simple player, which keeps behind the last cow and never looks ahead. It plays the winning
+// drive that `h` shows. The survey and the tests also use it, to judge whether a night is fair.
 import ./cow { Gait }
 import ./grid { Cell, Heading, opposite }
 import ./night { Action, Night }

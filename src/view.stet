@@ -6,7 +6,7 @@ import ./board
 import ./ending
 import ./night { Action }
 import ./palette
-import ./rules
+import ./rules_page
 import ./status
 
 const columns = board.columns
@@ -113,7 +113,7 @@ fn page(app: App) -> Frame {
   var frame = Frame.new((columns, rows))
   clear(edit frame)
   match app.page() {
-    :rules | :question => rules.draw(edit frame, app)
+    :rules | :question => rules_page.draw(edit frame, app)
     :night | :watching => draw_night(edit frame, app)
     :ending => draw_ending(edit frame, app)
   }

@@ -1,4 +1,5 @@
-// The first page: the story, how to play, and the list of nights.
+// Draws the first page: the story, how to play, and the list of nights. The game's rules themselves
+// are in night.stet.
 import extra/tui { Frame, Run }
 import ./app { App }
 import ./board
