@@ -1,4 +1,5 @@
 // What the nights in the wilds are like. They get harder in three bands.
+import ./grid { Cell }
 
 pub type WildNumber = Int where 6 <= it <= 99
 
@@ -14,4 +15,14 @@ pub table band_of(number: WildNumber) -> Band {
   6..=29  => :near
   30..=59 => :far
   60..=99 => :farthest
+}
+
+// What sets one wild night apart from the others in its band.
+pub data Site {
+  // terrain.stet makes the land from this.
+  seed: u64,
+  // The herd's head start, in beats.
+  pursuit: Size,
+  // The forks at which a player who follows the herd does well to turn it.
+  good_forks: List<Cell>,
 }

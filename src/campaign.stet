@@ -1,7 +1,6 @@
 // All ninety-nine nights: the five chapters of the story, and then the wilds.
 import ./band { WildNumber, band_of }
 import ./drover { Plan }
-import ./grid { Cell }
 import ./night { Hours, Night }
 import ./sites
 import ./story { Chapter }
@@ -50,22 +49,19 @@ pub fn Stage.begin(self, seed: u64) -> Night {
   match self {
     :chapter(chapter) => chapter.begin(seed)
     :wilds(number) => {
-      (land_seed, pursuit, _) = sites.site(number)
-      kind = band_of(number)
-      map = terrain.make(land_seed, kind.cows, kind.has_loop)
-      Night.new(map, Hours { pursuit, dawn: story.dawn }, seed)
+      (site, band) = (sites.site(number), band_of(number))
+      map = terrain.make(site.seed, band.cows, band.has_loop)
+      Night.new(map, Hours { pursuit: site.pursuit, dawn: story.dawn }, seed)
     }
   }
 }
 
 // The forks at which the drover does well to turn the herd.
 pub fn Stage.good_plan(self) -> Plan {
-  forks = match self {
-    :chapter(chapter) => story.good_forks(chapter)
-    :wilds(number) => sites.site(number).2
+  match self {
+    :chapter(chapter) => :at_forks(story.good_forks(chapter))
+    :wilds(number) => :at_forks(sites.site(number).good_forks)
   }
-
-  :at_forks(forks.map(((x, y)) => Cell { x, y }))
 }
 
 // The first seed on which the drover hides the whole herd. It wins most tries, so this is quick.

@@ -1,6 +1,6 @@
 // These check the wilds against the rules' own words and numbers, and use nothing of the survey's.
 import crc
-import ./grid { Heading }
+import ./grid { Cell, Heading }
 import ./land { Ground, Land }
 import ./shape
 import ./trail

@@ -1,5 +1,6 @@
 // The first five nights of the theft, from Apollo's pasture to the cave.
 import ./chart
+import ./grid { Cell }
 import ./night { Hours, Night }
 
 pub const dawn = 200
@@ -28,12 +29,12 @@ table drawing(chapter: Chapter) -> [u8] {
 }
 
 // The forks at which a player who follows the herd does well to turn it.
-pub table good_forks(chapter: Chapter) -> [(Int, Int)] {
-  :pieria    => [(12, 7)]
-  :onchestus => [(12, 2), (22, 2), (37, 7)]
-  :kithairon => [(7, 12), (27, 2)]
-  :alpheios  => [(7, 12), (27, 12)]
-  :pylos     => [(27, 2), (32, 12)]
+pub table good_forks(chapter: Chapter) -> List<Cell> {
+  :pieria    => [Cell { x: 12, y: 7 }]
+  :onchestus => [Cell { x: 12, y: 2 }, Cell { x: 22, y: 2 }, Cell { x: 37, y: 7 }]
+  :kithairon => [Cell { x: 7, y: 12 }, Cell { x: 27, y: 2 }]
+  :alpheios  => [Cell { x: 7, y: 12 }, Cell { x: 27, y: 12 }]
+  :pylos     => [Cell { x: 27, y: 2 }, Cell { x: 32, y: 12 }]
 }
 
 pub fn Chapter.begin(self, seed: u64) -> Night {

@@ -18,6 +18,6 @@ test "of the first five nights, only the third has a pass that's all rock on its
 test "each night's seed still gives a land that suits its band, and no other band" {
   number = WildNumber(each(6..100))
   band = band_of(number)
-  map = terrain.make(sites.site(number).0, band.cows, band.has_loop)
+  map = terrain.make(sites.site(number).seed, band.cows, band.has_loop)
   expect suits(map, band) and not suits(map, if band == :near { :far } else { :near })
 }
