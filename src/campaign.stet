@@ -51,7 +51,7 @@ pub fn Stage.begin(self, seed: u64) -> Night {
     :wilds(number) => {
       (site, band) = (sites.site(number), band_of(number))
       map = terrain.make(site.seed, band.cows, band.has_loop)
-      Night.new(map, Hours { pursuit: site.pursuit, dawn: story.dawn }, seed)
+      Night.new(map, Hours { pursuit: site.pursuit }, seed)
     }
   }
 }

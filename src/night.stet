@@ -24,8 +24,11 @@ const beats_to_reclaim = 3
 // How many beats he spends looking behind the bushes at a dead end.
 const beats_to_rummage = 10
 
+// How many beats each of the game's nights lasts at most.
+const beats_to_dawn = 200
+
 // The beats at which Apollo sets out, and at which the sun rises.
-pub data Hours { pursuit: Size, dawn: Size }
+pub data Hours { pursuit: Size, dawn: Size = beats_to_dawn }
 
 pub type Action = walk(Heading) | wait | turn_herd | call
 

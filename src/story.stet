@@ -3,8 +3,6 @@ import ./chart
 import ./grid { Cell }
 import ./night { Hours, Night }
 
-pub const dawn = 200
-
 // `pursuit` is the herd's head start, in beats. It's set so that a plain trot is overtaken.
 pub table Chapter | title: Str                  | cows: Size | pursuit: Size | hint: Str {
   pieria          | "The Pastures of Pieria"    | 5          | 34            | "Walk the herd backward out of the first fork, and watch the ☼ sign there."
@@ -38,5 +36,5 @@ pub table good_forks(chapter: Chapter) -> List<Cell> {
 }
 
 pub fn Chapter.begin(self, seed: u64) -> Night {
-  Night.new(chart.parse(drawing(self)), Hours { pursuit: @pursuit, dawn }, seed)
+  Night.new(chart.parse(drawing(self)), Hours { pursuit: @pursuit }, seed)
 }

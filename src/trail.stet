@@ -23,9 +23,11 @@ pub fn is_dead_end(land: Land, cell: Cell) -> Bool {
   cell == clearing_of(cell) and passes(land, cell).size == 1
 }
 
-pub fn forks(land: Land) -> List<Cell> {
-  land.floor.keys().filter(cell => cell == clearing_of(cell) and passes(land, cell).size > 2)
+pub fn is_fork(land: Land, cell: Cell) -> Bool {
+  cell == clearing_of(cell) and passes(land, cell).size > 2
 }
+
+pub fn forks(land: Land) -> List<Cell> { land.floor.keys().filter(cell => is_fork(land, cell)) }
 
 // Whether a cell is two or three steps ahead of the clearing, and at most one step to either side.
 pub spec fn is_in_pass(cell: Cell, clearing: Cell, heading: Heading) -> Bool {

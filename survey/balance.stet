@@ -4,7 +4,6 @@ import /src/chart { Chart }
 import /src/drover { Plan }
 import /src/grid { Cell }
 import /src/night { Hours, Night }
-import /src/story
 import /src/trail
 import ./layout
 import ./seer
@@ -20,7 +19,7 @@ pub fn strike(map: Chart) -> (Size, List<Cell>)? {
   pursuit = Size(length * 2 / 3 - 2 * leeway)
   if not needs_both_gaits(map, pursuit + leeway, 3) { return none }
 
-  forks = layout.road_of(map).filter(clearing => trail.passes(map.land, clearing).size > 2)
+  forks = layout.road_of(map).filter(clearing => trail.is_fork(map.land, clearing))
   turns = try choices(forks).first_where(chosen => {
     mostly_wins(map, Size(pursuit - leeway), :at_forks(chosen), 30)
   })
@@ -70,5 +69,5 @@ fn hidden(map: Chart, pursuit: Size, plan: Plan, gap: Int, seed: Int) -> Size {
 
 // The tests' seeds start at 0, so this leaves them some that the survey hasn't seen.
 fn begin(map: Chart, pursuit: Size, seed: Int) -> Night {
-  Night.new(map, Hours { pursuit, dawn: story.dawn }, u64(1_000 + seed))
+  Night.new(map, Hours { pursuit }, u64(1_000 + seed))
 }

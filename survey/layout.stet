@@ -41,10 +41,10 @@ fn is_varied(ground: Land) -> Bool {
 
 fn has_rock_pass(ground: Land, road: [Cell]) -> Bool {
   any i in 1..road.size {
-    ways = trail.passes(ground, road[i - 1])
-    ways.size > 2 and ways.any(way => {
-      road[i - 1].step(way, trail.spacing) == road[i]
-        and trail.pass_cells(road[i - 1], way).all(cell => ground.ground_at(cell) == :rock)
+    from = road[i - 1]
+    trail.is_fork(ground, from) and trail.passes(ground, from).any(way => {
+      from.step(way, trail.spacing) == road[i]
+        and trail.pass_cells(from, way).all(cell => ground.ground_at(cell) == :rock)
     })
   }
 }
