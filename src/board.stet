@@ -85,10 +85,10 @@ fn lit_mark_style(ground: Ground) -> Style {
 }
 
 // The cells whose prints Apollo reads at a fork.
-fn fork_passes(ground: Land) -> Set<Cell> {
+fn fork_passes(land: Land) -> Set<Cell> {
   var cells = Set<Cell>()
-  for fork in trail.forks(ground) {
-    for heading in trail.passes(ground, fork) { cells.extend(trail.pass_cells(fork, heading)) }
+  for fork in trail.forks(land) {
+    for heading in trail.passes(land, fork) { cells.extend(trail.pass_cells(fork, heading)) }
   }
 
   cells

@@ -75,12 +75,12 @@ test "the board shows every figure, sign, print and lit mark where it is, and th
 
 // The cells where a print would sway Apollo at a fork, if they were all sand. This asks his own
 // reading, and not the board's list.
-fn cells_he_reads(ground: Land) -> Set<Cell> {
+fn cells_he_reads(land: Land) -> Set<Cell> {
   var cells = Set<Cell>()
-  for fork in trail.forks(ground) {
-    for way in trail.passes(ground, fork) {
-      var sand = Land.new(Map.of(ground.floor.keys(), cell => (cell, Ground.sand)))
-      for cell, _ in ground.floor {
+  for fork in trail.forks(land) {
+    for way in trail.passes(land, fork) {
+      var sand = Land.new(Map.of(land.floor.keys(), cell => (cell, Ground.sand)))
+      for cell, _ in land.floor {
         before = trail.reading(sand, fork, way)
         sand.stamp(cell, way)
         if trail.reading(sand, fork, way) != before { _ = cells.add(cell) }

@@ -37,10 +37,10 @@ fn road_exits(night: Night) -> List<List<Ground>> {
   exits
 }
 
-fn lit_grounds(ground: Land) -> List<Ground> {
-  trail.forks(ground)
-    .flat_map(fork => trail.passes(ground, fork).flat_map(way => trail.pass_cells(fork, way)))
-    .map(cell => ground.ground_at(cell))
+fn lit_grounds(land: Land) -> List<Ground> {
+  trail.forks(land)
+    .flat_map(fork => trail.passes(land, fork).flat_map(way => trail.pass_cells(fork, way)))
+    .map(cell => land.ground_at(cell))
 }
 
 test "each wild night has its herd, its forks, every ground and a road of at least 40 steps" {
@@ -72,9 +72,9 @@ test "each wild night has the rock and the loop that it should, and its hint is 
 }
 
 // The middle of each pass, which is where two lands differ even if their walls are worn alike.
-fn canyons(ground: Land, flips_x: Bool, flips_y: Bool) -> List<(Int, Int)> {
-  shape.clearings(ground)
-    .flat_map(clearing => trail.passes(ground, clearing).map(way => clearing.step(way, 2)))
+fn canyons(land: Land, flips_x: Bool, flips_y: Bool) -> List<(Int, Int)> {
+  shape.clearings(land)
+    .flat_map(clearing => trail.passes(land, clearing).map(way => clearing.step(way, 2)))
     .map(
       cell => (
         if flips_x { 39 - cell.x } else { cell.x },
@@ -87,13 +87,9 @@ fn canyons(ground: Land, flips_x: Bool, flips_y: Bool) -> List<(Int, Int)> {
 test "no two nights have the same canyons, even mirrored" {
   var seen = Set<List<(Int, Int)>>()
   for number in 1..=99 {
-    ground = Stage.of(number).begin(0).land
-    expect seen.add(canyons(ground, false, false))
-    seen.extend([
-      canyons(ground, true, false),
-      canyons(ground, false, true),
-      canyons(ground, true, true),
-    ])
+    land = Stage.of(number).begin(0).land
+    expect seen.add(canyons(land, false, false))
+    seen.extend([canyons(land, true, false), canyons(land, false, true), canyons(land, true, true)])
   }
 }
 

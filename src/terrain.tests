@@ -30,7 +30,7 @@ test "the herd grazes between Hermes and the pasture's one way out, and the cave
 // The first once had a fork's pass worn wide, and the second a clearing's center filled in.
 test "weathering and rounding leave the forks and the lanes alone" {
   (seed, has_loop) = each((0, false), (5, true))
-  ground = make(u64(seed), 1, has_loop).land
-  shape.expect_narrow_forks(ground)
-  shape.expect_straight_lanes(ground)
+  land = make(u64(seed), 1, has_loop).land
+  shape.expect_narrow_forks(land)
+  shape.expect_straight_lanes(land)
 }

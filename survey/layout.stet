@@ -33,42 +33,42 @@ pub fn road_of(map: Chart) -> List<Cell> {
 }
 
 // Whether each ground covers at least an eighth of the land.
-fn is_varied(ground: Land) -> Bool {
+fn is_varied(land: Land) -> Bool {
   [Ground.sand, :grass, :rock].all(
-    kind => ground.floor.count((_, found) => found == kind) * 8 >= ground.floor.size
+    kind => land.floor.count((_, found) => found == kind) * 8 >= land.floor.size
   )
 }
 
-fn has_rock_pass(ground: Land, road: [Cell]) -> Bool {
+fn has_rock_pass(land: Land, road: [Cell]) -> Bool {
   any i in 1..road.size {
     from = road[i - 1]
-    trail.is_fork(ground, from) and trail.passes(ground, from).any(way => {
+    trail.is_fork(land, from) and trail.passes(land, from).any(way => {
       from.step(way, trail.spacing) == road[i]
-        and trail.pass_cells(from, way).all(cell => ground.ground_at(cell) == :rock)
+        and trail.pass_cells(from, way).all(cell => land.ground_at(cell) == :rock)
     })
   }
 }
 
-fn has_lit_rock(ground: Land) -> Bool {
-  trail.forks(ground).any(fork => {
-    trail.passes(ground, fork)
-      .any(way => trail.pass_cells(fork, way).any(cell => ground.ground_at(cell) == :rock))
+fn has_lit_rock(land: Land) -> Bool {
+  trail.forks(land).any(fork => {
+    trail.passes(land, fork)
+      .any(way => trail.pass_cells(fork, way).any(cell => land.ground_at(cell) == :rock))
   })
 }
 
 // Whether every way that leaves the road is clearly longer, so that the herd won't split at a loop.
-fn is_only_road(ground: Land, road: [Cell]) -> Bool {
+fn is_only_road(land: Land, road: [Cell]) -> Bool {
   (from_start, from_end) =
-    (ground.distances_from(road.first_items(1)), ground.distances_from(road.last_items(1)))
+    (land.distances_from(road.first_items(1)), land.distances_from(road.last_items(1)))
   length = from_end.at(road[0])
-  ground.floor.keys()
+  land.floor.keys()
     .filter(cell => cell == trail.clearing_of(cell) and not road.has(cell))
     .all(clearing => from_start.at(clearing) + from_end.at(clearing) >= length + trail.spacing)
 }
 
 // The land as Apollo walks it, cutting no corners.
-fn center_lines(ground: Land) -> Land {
-  var floor = copy ground.floor
+fn center_lines(land: Land) -> Land {
+  var floor = copy land.floor
   floor.retain(
     (cell, _) => cell.x == trail.clearing_of(cell).x or cell.y == trail.clearing_of(cell).y
   )
@@ -76,12 +76,12 @@ fn center_lines(ground: Land) -> Land {
 }
 
 // Whether four clearings make a ring, which looks more like a pillar in a field than like a loop.
-fn has_pillar(ground: Land) -> Bool {
-  ground.floor.keys().filter(cell => cell == trail.clearing_of(cell)).any(corner => {
+fn has_pillar(land: Land) -> Bool {
+  land.floor.keys().filter(cell => cell == trail.clearing_of(cell)).any(corner => {
     across = corner.step(:east, trail.spacing).step(:south, trail.spacing)
-    trail.has_pass(ground, corner, :east)
-      and trail.has_pass(ground, corner, :south)
-      and trail.has_pass(ground, across, :west)
-      and trail.has_pass(ground, across, :north)
+    trail.has_pass(land, corner, :east)
+      and trail.has_pass(land, corner, :south)
+      and trail.has_pass(land, across, :west)
+      and trail.has_pass(land, across, :north)
   })
 }
