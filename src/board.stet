@@ -18,7 +18,7 @@ pub const cave_glyph = "∩∩"
 const lit_mark = ":"
 
 pub fn draw(edit frame: Frame, night: Night) {
-  draw_land(edit frame, night, is_faded: false)
+  draw_land(edit frame, night)
   sign = Style { color: palette.apollo, background: palette.ink, bold: true }
   for fork, heading in forecast.choices(night.apollo, night.land) {
     put(edit frame, fork, "☼{arrow(heading)}", sign)
@@ -29,36 +29,53 @@ pub fn draw(edit frame: Frame, night: Night) {
   if night.is_pursued() { draw_apollo(edit frame, night.apollo.at) }
 }
 
-pub fn draw_land(edit frame: Frame, night: Night, is_faded: Bool) {
+// The land in play has every print, and shows which cells are lit.
+fn draw_land(edit frame: Frame, night: Night) {
+  lit = fork_passes(night.land)
+  for y in 0..land.height {
+    for x in 0..land.width {
+      cell = Cell { x, y }
+      (ground, is_lit) = (night.land.ground_at(cell), lit.has(cell))
+      background = palette.ground(ground, is_lit)
+      if night.land.print_at(cell) is some(facing) {
+        style = Style { color: print_color(night, cell, facing), background, bold: is_lit }
+        put(edit frame, cell, "{arrow(facing)} ", style)
+      } else {
+        glyph = if is_lit { lit_texture(ground) } else { texture(ground, cell) }
+        put(edit frame, cell, glyph, Style { color: palette.texture(ground), background })
+      }
+
+      if is_lit { frame.put(x * 2 + 1, y, lit_mark, lit_mark_style(ground)) }
+    }
+  }
+
+  draw_cave(edit frame, night)
+}
+
+// The land under the last map keeps only the cliffs' texture, and the prints that Apollo reads.
+pub fn draw_faded_land(edit frame: Frame, night: Night) {
   lit = fork_passes(night.land)
   for y in 0..land.height {
     for x in 0..land.width {
       cell = Cell { x, y }
       ground = night.land.ground_at(cell)
-      shows_lit = lit.has(cell) and not is_faded
-      background = if is_faded { palette.faded(ground) } else { palette.ground(ground, shows_lit) }
-
-      // A faded map keeps only the prints that Apollo reads.
-      if night.land.print_at(cell) is some(facing) and (lit.has(cell) or not is_faded) {
-        style = Style { color: print_color(night, cell, facing), background, bold: lit.has(cell) }
+      background = palette.faded(ground)
+      if lit.has(cell) and night.land.print_at(cell) is some(facing) {
+        style = Style { color: print_color(night, cell, facing), background, bold: true }
         put(edit frame, cell, "{arrow(facing)} ", style)
       } else {
-        bare = if shows_lit { lit_texture(ground) } else { texture(ground, cell) }
-        glyph = if is_faded and ground != :cliff { "  " } else { bare }
+        glyph = if ground == :cliff { texture(ground, cell) } else { "  " }
         put(edit frame, cell, glyph, Style { color: palette.texture(ground), background })
       }
-
-      if shows_lit { frame.put(x * 2 + 1, y, lit_mark, lit_mark_style(ground)) }
     }
   }
 
-  for cell in night.cave {
-    put(edit frame, cell, cave_glyph, Style {
-      color: palette.cave,
-      background: palette.ink,
-      bold: true,
-    })
-  }
+  draw_cave(edit frame, night)
+}
+
+fn draw_cave(edit frame: Frame, night: Night) {
+  style = Style { color: palette.cave, background: palette.ink, bold: true }
+  for cell in night.cave { put(edit frame, cell, cave_glyph, style) }
 }
 
 pub fn draw_herd(edit frame: Frame, night: Night) {

@@ -132,6 +132,25 @@ test "the drawn board has a lit color in just the cells whose prints Apollo read
   }
 }
 
+test "the faded land has only the cliffs, the cave and the prints that Apollo reads" {
+  nights = moments(Stage.of(each(1..100)), each(drover.Plan.nowhere, drover.Plan.everywhere))
+  night = nights[nights.size - 1]
+  read = cells_he_reads(night.land)
+  var frame = Frame.new((columns, rows))
+  draw_faded_land(edit frame, night)
+  lines = frame.text().lines().map(line => line.pad_end(columns).char_list())
+  for cell in List.filled_by(40 * 20, i => Cell { x: i % 40, y: i / 40 }) {
+    expected: Text = match night.land.prints.get(cell) {
+      some(facing) if read.has(cell) => "{arrows[Int(facing)]} "
+      _ if night.cave.has(cell) => "∩∩"
+      _ if night.land.is_open(cell) => "  "
+      else => "░░"
+    }
+
+    expect glyph_at(lines, cell) == expected
+  }
+}
+
 test "a lit cell's characters are like no unlit cell's, and still show its print and any rock" {
   var lit_glyphs = Set<Text>(), other_glyphs = Set<Text>()
   for chapter in Chapter.all {

@@ -10,7 +10,7 @@ import ./trail
 
 // Draws the first `count` cells of the journey, so that it can be traced out as the player watches.
 pub fn draw_map(edit frame: Frame, night: Night, count: Size) {
-  board.draw_land(edit frame, night, is_faded: true)
+  board.draw_faded_land(edit frame, night)
   board.draw_herd(edit frame, night)
   steps = journey.judge(night)
   traced = steps.first_items(count)
