@@ -35,3 +35,13 @@ test "a player who follows the herd can win by turning it at the right forks, bu
 test "a false trail left at a trot can win a night on which the herd is never turned" {
   expect screen_after(win).contains("You hid 5 of 5 cattle.")
 }
+
+test "the first night goes as README.md shows it" {
+  opening = "?1{"d".repeat(7)} "
+  expect screen_after(opening).lines()[21..23] == [
+    " The herd walks BACKWARD.  Apollo sets out in 27.        ☾················ dawn",
+    " Walk the herd backward out of the first fork, and watch the ☼ sign there.",
+  ]
+  expect screen_after("{opening}r{win}").lines()[21]
+    == ` You hid 5 of 5 cattle. "Cattle? I was born only yesterday."`
+}
